@@ -1,0 +1,107 @@
+// Reads one substance's formula, such as Ca3(PO4)2, SO4^2-(aq) or CuSO4*5H2O. Anything that could
+// be read in two ways is refused, since a wrong guess would give a wrong key that looks right.
+import scan { Scanner }
+import ./elements
+
+pub type Count = Int where it >= 1
+
+// How many atoms there are of each element, in the order that the elements were first written.
+pub type Atoms = Map<Text, Count>
+
+pub data Formula { text: Text, atoms: Atoms, charge: Int }
+
+const digits = ascii_set("0123456789")
+const lowercase = ascii_set_where(c => c is 'a'..='z')
+const states: List<Text> = ["(s)", "(l)", "(g)", "(aq)"]
+
+// Reads the formula that comes next, and leaves `input` just after it.
+pub fn read_formula(edit input: Scanner) -> Formula {
+  start = input.offset()
+  if input.eat("e^-") { return Formula { text: "e^-", atoms: Map(), charge: -1 } }
+
+  var atoms = read_atoms(edit input)
+  while input.eat("*") or input.eat("·") {
+    molecules = read_count(edit input)
+    water = read_atoms(edit input)
+    add_atoms(edit atoms, water, molecules, input)
+  }
+
+  charge = if input.eat("^") { read_charge(edit input) } else { 0 }
+  if state_ahead(input) is some(state) { _ = input.eat(state) }
+  Formula { text: input.text_since(start), atoms, charge }
+}
+
+// A bracket that hasn't been closed yet, with the atoms that came before it.
+type OpenGroup { closer: Text, atoms_before: Atoms }
+
+// Reads elements and bracketed groups. Open groups wait in a list, so they can nest to any depth.
+fn read_atoms(edit input: Scanner) -> Atoms {
+  var atoms: Atoms = Map(), open_groups = List<OpenGroup>()
+  while state_ahead(input) is none {
+    if read_opener(edit input) is some(closer) {
+      open_groups.push(OpenGroup { closer, atoms_before: replace(edit atoms, Map()) })
+    } else if input.peek() is some('A'..='Z') {
+      symbol = read_symbol(edit input)
+      count = read_count(edit input)
+      add_atoms(edit atoms, Map.of_pairs([(symbol, Count(1))]), count, input)
+    } else if not atoms.is_empty() and open_groups.pop() is some(group) {
+      if not input.eat(group.closer) { fail input.error("expected {group.closer}") }
+      inside = replace(edit atoms, group.atoms_before)
+      count = read_count(edit input)
+      add_atoms(edit atoms, inside, count, input)
+    } else {
+      break
+    }
+  }
+
+  if atoms.is_empty() { fail input.error("expected an element, such as H or Cl") }
+  if open_groups.last() is some(group) { fail input.error("expected {group.closer}") }
+  atoms
+}
+
+// Reads an opening bracket, and returns the one that has to close it.
+fn read_opener(edit input: Scanner) -> Text? {
+  if input.eat("(") { ")" } else if input.eat("[") { "]" } else { none }
+}
+
+fn state_ahead(input: Scanner) -> Text? {
+  states.first_where(state => input.rest.starts_with(state))
+}
+
+fn read_symbol(edit input: Scanner) -> Text {
+  start = input.offset()
+  _ = input.next()
+  input.skip_while(lowercase)
+  symbol = input.text_since(start)
+  if not elements.symbols.has(symbol) { fail input.error_at(start, "{symbol} isn't an element") }
+  symbol
+}
+
+// Reads a number, which is 1 if it's left out.
+fn read_count(edit input: Scanner) -> Count {
+  start = input.offset()
+  written = input.eat_while(digits)
+  if written.is_empty() { return 1 }
+
+  // Otherwise C02, a common slip for CO2, would be two carbon atoms.
+  if written.starts_with("0") {
+    fail input.error_at(start, "a number can't start with 0 (oxygen is the letter O)")
+  }
+
+  written.parse_digits(10) else fail input.error_at(start, "this number is too large to check")
+}
+
+fn read_charge(edit input: Scanner) -> Int {
+  size = read_count(edit input)
+  if input.eat("+") { return size }
+  if input.eat("-") { return -size }
+  fail input.error("expected + or -, as in Na^+ or SO4^2-")
+}
+
+// Adds `copies` of a group that ends at `input`'s position.
+fn add_atoms(edit atoms: Atoms, group: Atoms, copies: Count, input: Scanner) {
+  for symbol, count in group {
+    total = count.checked_mul(copies)?.checked_add(atoms.get(symbol) else 0)
+    atoms[symbol] = total else fail input.error("there are too many {symbol} atoms to check")
+  }
+}

@@ -1,0 +1,95 @@
+fn parse(text: Str) -> Formula {
+  var input = scan.new(text)
+  formula = read_formula(edit input)
+  expect input.is_at_end() and formula.text == text
+  formula
+}
+
+fn atoms_of(text: Str) -> Text {
+  parse(text).atoms.map((symbol, n) => "{symbol}{n}").join(" ")
+}
+
+fn refusal(text: Str) -> Text {
+  _ = parse(text) catch e { return "{e.column}: {e.message}" }
+  "accepted"
+}
+
+test "atoms are counted through repeats, brackets and hydrates" {
+  expect atoms_of("CH3COOH") == "C2 H4 O2"
+  expect atoms_of("Co") == "Co1" and atoms_of("CO") == "C1 O1"
+  expect atoms_of("Ca3(PO4)2") == "Ca3 P2 O8"
+  expect atoms_of("[Cr(N2H4CO)6]4[Cr(CN)6]3") == "Cr7 N66 H96 C42 O24"
+  expect atoms_of("((CH3)3C)2O") == "C8 H18 O1"
+  expect atoms_of("CuSO4*5H2O") == "Cu1 S1 O9 H10"
+  expect atoms_of("K2SO4·Al2(SO4)3·24H2O(s)") == "K2 S4 O40 Al2 H48"
+  expect atoms_of("Ni(S)") == "Ni1 S1" and atoms_of("Ni(s)") == "Ni1"
+  expect atoms_of("(".repeat(100_000) + "H" + ")".repeat(100_000)) == "H1"
+}
+
+test "a charge follows a caret" {
+  expect parse("H2O(l)").charge == 0
+  expect parse("NH4^+").charge == 1 and atoms_of("NH4^+") == "N1 H4"
+  expect parse("[Fe(CN)6]^4-(aq)").charge == -4
+  expect parse("e^-").charge == -1 and atoms_of("e^-") == ""
+}
+
+test "slips are refused, with their column" {
+  expect refusal("NaCL") == "4: L isn't an element"
+  expect refusal("Nacl") == "1: Nacl isn't an element"
+  expect refusal("h2o") == "1: expected an element, such as H or Cl"
+  expect refusal("C02") == "2: a number can't start with 0 (oxygen is the letter O)"
+  expect refusal("Ca(OH") == "6: expected )"
+  expect refusal("Ca(OH]2") == "6: expected )"
+  expect refusal("Ca[OH(aq)") == "6: expected ]"
+  expect refusal("Ca()2") == "4: expected an element, such as H or Cl"
+  expect refusal("CuSO4*5") == "8: expected an element, such as H or Cl"
+  expect refusal("Fe^3") == "5: expected + or -, as in Na^+ or SO4^2-"
+}
+
+test "counts are exact up to 64 bits, and refused beyond" {
+  expect atoms_of("H9223372036854775806H") == "H9223372036854775807"
+  expect refusal("H9223372036854775807H") == "22: there are too many H atoms to check"
+  expect refusal("H9223372036854775808") == "2: this number is too large to check"
+  expect refusal("(H4294967296)4294967296") == "24: there are too many H atoms to check"
+}
+
+table Symbol | text: Str {
+  carbon     | "C"
+  oxygen     | "O"
+  cobalt     | "Co"
+}
+
+type Repeats = Int where 1 <= it <= 3
+
+// Each step wraps the formula so far in brackets, or adds an element on one end.
+type Step = prepend(Symbol, Repeats) | append(Symbol, Repeats) | wrap(Repeats, is_square: Bool)
+type Steps = List<Step> where it.size <= 8
+
+test "counts match a formula that's written out atom by atom" (first: Symbol, steps: Steps) {
+  var text = "{first.text}", written_out: List<Symbol> = [first]
+  for step in steps {
+    match step {
+      :prepend(symbol, n) => {
+        text = "{symbol.text}{subscript(n)}{text}"
+        written_out.grow_by(n, symbol)
+      }
+      :append(symbol, n) => {
+        text = "{text}{symbol.text}{subscript(n)}"
+        written_out.grow_by(n, symbol)
+      }
+      :wrap(n, is_square) => {
+        text = if is_square { "[{text}]{subscript(n)}" } else { "({text}){subscript(n)}" }
+        written_out = written_out.flat_map(symbol => List.filled(n, symbol))
+      }
+    }
+  }
+
+  atoms = parse(text).atoms
+  for symbol in Symbol.all {
+    expect (atoms.get(symbol.text) else 0) == written_out.count(atom => atom == symbol)
+  }
+}
+
+fn subscript(n: Repeats) -> Text {
+  if n == 1 { "" } else { "{n}" }
+}
