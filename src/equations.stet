@@ -1,0 +1,84 @@
+// Reads an unbalanced equation, such as "Fe + O2 -> Fe2O3".
+import scan { Scanner }
+import ./formulas { Formula }
+
+pub type Side = left | right
+
+pub fn Side.opposite(self) -> Side {
+  if self is :left { :right } else { :left }
+}
+
+pub data Substance { side: Side, formula: Formula }
+
+// The substances are in the order that they were written.
+pub data Equation { substances: List<Substance> }
+
+// Something that a reaction conserves: the atoms of one element, or electric charge.
+pub type Quantity = atoms(symbol: Text) | charge
+
+const arrows: List<Text> = ["->", "→", "="]
+
+pub fn parse(line: Str) -> Equation {
+  var input = scan.new(line), substances = List<Substance>()
+  read_side(edit input, :left, edit substances)
+  if not eat_arrow(edit input) { fail unexpected(input, "+ or ->") }
+
+  read_side(edit input, :right, edit substances)
+  if not input.is_at_end() { fail unexpected(input, "+ or the end of the equation") }
+  Equation { substances }
+}
+
+fn read_side(edit input: Scanner, side: Side, edit substances: List<Substance>) {
+  loop {
+    if input.skip_to_token() is some('1'..='9') {
+      fail input.error("expected a formula with no number in front of it")
+    }
+
+    substances.push(Substance { side, formula: formulas.read_formula(edit input) })
+    if has_bare_charge(input) { fail input.error("a charge needs a ^, as in Na^+ or SO4^2-") }
+    if not input.eat_token("+") { return }
+  }
+}
+
+// Whether the formula that was just read is followed by a sign that's meant as a charge. We don't
+// accept one, since the 3 in Fe3+ would be a charge while the 4 in NH4+ counts atoms.
+fn has_bare_charge(take input: Scanner) -> Bool {
+  if input.eat("+") {
+    return input.skip_to_token() is none
+      or eat_arrow(edit input)
+      or input.eat("+")
+      or input.eat("(aq)")
+  }
+
+  not eat_arrow(edit input) and input.eat("-")
+}
+
+fn eat_arrow(edit input: Scanner) -> Bool { arrows.any(arrow => input.eat(arrow)) }
+
+fn unexpected(input: Scanner, wanted: Str) -> scan.ParseError {
+  // We don't take a dot for a hydrate's, since Fe1.5O2 would then have ten oxygen atoms.
+  if input.rest.starts_with(".") {
+    return input.error("counts must be whole numbers, and a hydrate is typed as CuSO4*5H2O")
+  }
+
+  input.error("expected {wanted}")
+}
+
+// How much of the quantity one molecule or ion has.
+pub fn Substance.amount(self, quantity: Quantity) -> Int {
+  match quantity {
+    :atoms(symbol) => @formula.atoms.get(symbol) else 0
+    :charge => @formula.charge
+  }
+}
+
+// Returns each element once, in the order of first appearance, and then the charge.
+pub fn Equation.quantities(self) -> List<Quantity> {
+  var quantities = List<Quantity>()
+  for substance in @substances {
+    for symbol, _ in substance.formula.atoms { quantities.push_unique(:atoms(symbol)) }
+  }
+
+  quantities.push(:charge)
+  quantities
+}

@@ -1,0 +1,43 @@
+fn sides(line: Str) -> Text {
+  parse(line).substances.map(substance => "{substance.side} {substance.formula.text}").join(", ")
+}
+
+fn refusal(line: Str) -> Text {
+  _ = parse(line) catch e { return "{e.column}: {e.message}" }
+  "accepted"
+}
+
+test "any arrow divides the sides, with or without spaces" {
+  expect sides(each("H2 + O2 -> H2O", "H2+O2->H2O", " H2+ O2\t= H2O ", "H2 +O2 → H2O"))
+    == "left H2, left O2, right H2O"
+  expect sides("Na^++Cl^-->NaCl(s)") == "left Na^+, left Cl^-, right NaCl(s)"
+}
+
+test "a charge without a caret is refused" {
+  message = "a charge needs a ^, as in Na^+ or SO4^2-"
+  expect refusal("Fe3+ + e^- -> Fe^2+") == "4: {message}"
+  expect refusal("Fe3+(aq) -> Fe") == "4: {message}"
+  expect refusal("Ag+ -> Ag") == "3: {message}"
+  expect refusal("Ag -> Ag+") == "9: {message}"
+  expect refusal("Cl- -> Cl2") == "3: {message}"
+  expect refusal("Ca^++ -> Ca") == "5: {message}"
+}
+
+test "other slips are refused, with their column" {
+  expect refusal("2 H2 + O2 -> H2O") == "1: expected a formula with no number in front of it"
+  expect refusal("H2 + O2") == "8: expected + or ->"
+  expect refusal("H2 O2 -> H2O") == "4: expected + or ->"
+  expect refusal("CaOH)2 -> Ca") == "5: expected + or ->"
+  expect refusal("-> H2O") == "1: expected an element, such as H or Cl"
+  expect refusal("H2O →") == "6: expected an element, such as H or Cl"
+  expect refusal("C -> CO -> CO2") == "9: expected + or the end of the equation"
+  expect refusal("Fe1.5O2 -> Fe")
+    == "4: counts must be whole numbers, and a hydrate is typed as CuSO4*5H2O"
+}
+
+test "the quantities are the elements as they first appear, and then the charge" {
+  equation = parse("OH^- + H^+ -> H2O + Ne")
+  expect equation.quantities() == [:atoms("O"), :atoms("H"), :atoms("Ne"), :charge]
+  expect equation.quantities().map(quantity => equation.substances[0].amount(quantity))
+    == [1, 1, 0, -1]
+}
