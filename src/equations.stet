@@ -74,6 +74,11 @@ pub fn Substance.amount(self, quantity: Quantity) -> Int {
 
 // Returns each element once, in the order of first appearance, and then the charge.
 pub fn Equation.quantities(self) -> List<Quantity> {
+  claim result.has(:charge)
+  claim every substance in @substances {
+    every symbol, _ in substance.formula.atoms { result.has(:atoms(symbol)) }
+  }
+
   var quantities = List<Quantity>()
   for substance in @substances {
     for symbol, _ in substance.formula.atoms { quantities.push_unique(:atoms(symbol)) }

@@ -1,0 +1,141 @@
+// Counts every atom and charge under proposed coefficients. It works from the formulas, and shares
+// no arithmetic with the code that finds the coefficients. A Balance can only be made here.
+import ./equations { Equation, Quantity, Side, Substance }
+
+// One line of a tally.
+pub data Total { quantity: Quantity, left: Int, right: Int }
+
+pub type Balance {
+  pub readonly equation: Equation,
+  pub readonly coefficients: List<Int>,
+  pub readonly tally: List<Total>,
+}
+  claim is_proper(@equation, @coefficients)
+  claim is_balanced(@equation, @coefficients)
+  claim is_true_tally(@tally, @equation, @coefficients)
+
+pub type Rejection = too_large | wrong
+
+// Each substance has a positive coefficient, and they have no common factor.
+spec fn is_proper(equation: Equation, coefficients: [Int]) -> Bool {
+  coefficients.size == equation.substances.size
+    and every coefficient in coefficients { coefficient > 0 }
+    and every factor: Int {
+      if factor > 1 { not divides_all(factor, coefficients) }
+    }
+}
+
+spec fn divides_all(factor: Int, numbers: [Int]) -> Bool {
+  factor > 0 and every number in numbers { number % factor == 0 }
+}
+
+// This speaks of every possible element, so it holds only if the recount overlooked none.
+spec fn is_balanced(equation: Equation, coefficients: [Int]) -> Bool {
+  every quantity: Quantity {
+    true_total(equation.substances, coefficients, :left, quantity)
+      == true_total(equation.substances, coefficients, :right, quantity)
+  }
+}
+
+spec fn is_true_tally(tally: [Total], equation: Equation, coefficients: [Int]) -> Bool {
+  every total in tally {
+    total.left == true_total(equation.substances, coefficients, :left, total.quantity)
+      and total.right == true_total(equation.substances, coefficients, :right, total.quantity)
+  }
+}
+
+// How much of the quantity is on one side, in exact arithmetic.
+spec fn true_total(
+  substances: [Substance],
+  coefficients: [Int],
+  side: Side,
+  quantity: Quantity,
+) -> Int {
+  claim if quantity is :atoms(symbol)
+      and every each in substances { not each.formula.atoms.has(symbol) } {
+    result == 0
+  }
+
+  substance = substances.last() else return 0
+  at = substances.size - 1
+  amount = match quantity {
+    :atoms(symbol) => substance.formula.atoms.get(symbol) else 0
+    :charge => substance.formula.charge
+  }
+
+  true_total(substances[..at], coefficients, side, quantity)
+    + if substance.side == side { (coefficients.get(at) else 0) * amount } else { 0 }
+}
+
+pub fn Balance.checked(equation: Equation, coefficients: [Int]) -> Balance {
+  claim if succeeds {
+    identical(result.equation, equation) and result.coefficients == coefficients
+  }
+
+  // A right answer is never called wrong.
+  claim if is_proper(equation, coefficients) and is_balanced(equation, coefficients) {
+    succeeds or fails Rejection.too_large
+  }
+
+  if coefficients.size != equation.substances.size { fail Rejection.wrong }
+  if coefficients.any(coefficient => coefficient <= 0) { fail Rejection.wrong }
+  prove if coefficients.is_empty() { divides_all(2, coefficients) }
+  if common_factor(coefficients) != 1 { fail Rejection.wrong }
+
+  var tally = List<Total>()
+  quantities = equation.quantities()
+  for at, quantity in quantities {
+    invariant is_true_tally(tally, equation, coefficients)
+    invariant every done in quantities[..at] {
+      true_total(equation.substances, coefficients, :left, done)
+        == true_total(equation.substances, coefficients, :right, done)
+    }
+
+    left = add_up(equation.substances, coefficients, :left, quantity) else fail Rejection.too_large
+    right =
+      add_up(equation.substances, coefficients, :right, quantity) else fail Rejection.too_large
+    if left != right { fail Rejection.wrong }
+    tally.push(Total { quantity, left, right })
+  }
+
+  Balance { equation, coefficients, tally }
+}
+
+// Returns none if a product or the running total doesn't fit in an Int.
+fn add_up(substances: [Substance], coefficients: [Int], side: Side, quantity: Quantity) -> Int? {
+  require coefficients.size == substances.size
+  claim if result is some(total) {
+    total == true_total(substances, coefficients, side, quantity)
+  }
+
+  var total = 0
+  for at, substance in substances {
+    invariant total == true_total(substances[..at], coefficients, side, quantity)
+
+    if substance.side != side { continue }
+    total = try total.checked_add(try coefficients[at].checked_mul(substance.amount(quantity)))
+  }
+
+  total
+}
+
+// Returns the greatest common factor, or 0 if there are no numbers.
+fn common_factor(numbers: [Int]) -> Int {
+  require numbers.all(number => number > 0)
+  claim if numbers.is_empty() { result == 0 } else { divides_all(result, numbers) }
+  claim every factor: Int {
+    if divides_all(factor, numbers) { result % factor == 0 }
+  }
+
+  var common = 0
+  for at, number in numbers {
+    invariant if at == 0 { common == 0 } else { divides_all(common, numbers[..at]) }
+    invariant every factor: Int {
+      if divides_all(factor, numbers) { common % factor == 0 }
+    }
+
+    common = common.gcd(number)
+  }
+
+  common
+}
