@@ -1,0 +1,63 @@
+// Gauss-Jordan elimination. This module chooses each pivot and row operation, and Go carries it
+// out.
+import ./fractions { Fraction, Fractions }
+
+// Says that the entries, each times its column's unknown, add up to 0. The entry in the `pivot`
+// column is 1, and every other row has 0 there.
+type Row { pivot: Size, entries: List<Fraction> }
+
+// Linear equations in reduced form. A column that's no row's pivot is *free*: its unknown can have
+// any value, and the rows then give the others.
+pub type System { column_count: Size, rows: List<Row> }
+
+// Each row of the matrix has an entry for each column.
+pub fn System.reduce(matrix: [List<Int>], column_count: Size) -> System {
+  var system = System { column_count, rows: [] }
+  for numbers in matrix {
+    var entries = numbers.map(number => Fraction.whole(number))
+    for row in system.rows { entries = row.eliminate_from(entries) }
+
+    // If nothing is left, this row follows from the earlier ones.
+    pivot = entries.find_where(entry => not entry.is_zero()) else continue
+    system.add_row(pivot, entries)
+  }
+
+  system
+}
+
+// Returns `entries` less the multiple of this row that leaves 0 in its pivot column.
+fn Row.eliminate_from(self, take entries: List<Fraction>) -> List<Fraction> {
+  if entries[@pivot].is_zero() { return entries }
+  Fractions.subtract_multiple(entries, entries[@pivot], @entries)
+}
+
+// `entries` must already have 0 in the other rows' pivot columns.
+fn System.add_row(edit self, pivot: Size, entries: [Fraction]) {
+  added = Row { pivot, entries: Fractions.divide(entries, entries[pivot]) }
+  for edit row in @rows { row.entries = added.eliminate_from(row.entries) }
+  @rows.push(added)
+}
+
+// How many independent solutions there are, which is the number of free columns.
+pub fn System.freedom(self) -> Int { @column_count - @rows.size }
+
+// Returns the solution in which the free columns, in order, have these values.
+pub fn System.solution(self, free_values: [Int]) -> List<Fraction> {
+  require free_values.size == @freedom()
+
+  var values = List.filled(@column_count, 0), next = 0
+  for column in 0..@column_count {
+    if @rows.any(row => row.pivot == column) { continue }
+    values[column] = free_values[next]
+    next += 1
+  }
+
+  // A pivot's unknown cancels the rest of its row.
+  negated = values.map(value => -value)
+  var solution = values.map(value => Fraction.whole(value))
+  for row in @rows {
+    solution[row.pivot] = Fractions.weighted_sum(row.entries, negated)
+  }
+
+  solution
+}
