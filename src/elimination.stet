@@ -4,7 +4,16 @@ import ./fractions { Fraction, Fractions }
 
 // Says that the entries, each times its column's unknown, add up to 0. The entry in the `pivot`
 // column is 1, and every other row has 0 there.
-type Row { pivot: Size, entries: List<Fraction> }
+type Row {
+  pivot: Size,
+  entries: List<Fraction>,
+  falls_short: Bool,  // Whether the pivot's unknown is below 1 when the free ones are all 1.
+}
+
+fn Row.new(pivot: Size, take entries: List<Fraction>) -> Row {
+  sum = Fractions.weighted_sum(entries, List.filled(entries.size, 1))
+  Row { pivot, entries, falls_short: sum.is_positive() }
+}
 
 // Linear equations in reduced form. A column that's no row's pivot is *free*: its unknown can have
 // any value, and the rows then give the others.
@@ -33,8 +42,11 @@ fn Row.eliminate_from(self, take entries: List<Fraction>) -> List<Fraction> {
 
 // `entries` must already have 0 in the other rows' pivot columns.
 fn System.add_row(edit self, pivot: Size, entries: [Fraction]) {
-  added = Row { pivot, entries: Fractions.divide(entries, entries[pivot]) }
-  for edit row in @rows { row.entries = added.eliminate_from(row.entries) }
+  added = Row(pivot, Fractions.divide(entries, entries[pivot]))
+  for edit row in @rows {
+    if not row.entries[pivot].is_zero() { row = Row(row.pivot, added.eliminate_from(row.entries)) }
+  }
+
   @rows.push(added)
 }
 
@@ -60,4 +72,41 @@ pub fn System.solution(self, free_values: [Int]) -> List<Fraction> {
   }
 
   solution
+}
+
+// Looks for a solution that's positive in all the `wanted` columns, by changing which columns are
+// free. The solutions themselves stay the same.
+//
+// With `:found`, setting every free column to 1 gives such a solution. With `:blocked`, there isn't
+// one: a sum of positive multiples of those columns, which are all wanted, is 0 in every solution.
+//
+// This is the simplex method. Always taking the first column that will do is Bland's rule, without
+// which it could cycle forever.
+pub fn System.seek_positive(edit self, wanted: [Bool]) -> Search {
+  require wanted.size == @column_count
+
+  loop {
+    at = @first_short_row(wanted) else return :found
+    entries = @rows[at].entries
+    used = List
+      .filled_by(@column_count, column => Size(column))
+      .filter(column => not entries[column].is_zero())
+
+    // A wanted column may only rise from 1, while the others may go either way.
+    entering = used.first_where(column => entries[column].is_negative() or not wanted[column])
+      else return :blocked(used)
+
+    leaving = @rows.remove(at)
+    @add_row(entering, leaving.entries)
+  }
+}
+
+pub type Search = found | blocked(columns: List<Size>)
+
+// Finds the row with the first wanted pivot that falls short.
+fn System.first_short_row(self, wanted: [Bool]) -> Size? {
+  pivot = try @rows
+    .filter_map(row => if row.falls_short and wanted[row.pivot] { row.pivot } else { none })
+    .min()
+  @rows.find_where(row => row.pivot == pivot)
 }

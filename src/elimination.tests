@@ -34,3 +34,43 @@ test "a solution satisfies each of the original rows" (matrix: Matrix) {
   solution = system.solution(List.filled_by(system.freedom(), at => at + 1))
   expect fractions.smallest_whole_numbers(solution) is some(numbers) and solves(numbers, matrix)
 }
+
+test "a positive solution is found even if the first free columns don't give one" {
+  var system = System.reduce([[1, 3, -1]], 3)
+  expect shown(system.solution([1, 1])) == "-2 1 1"
+  expect system.seek_positive([true, true, true]) == :found
+  expect shown(system.solution([1, 1])) == "1 1 4"
+}
+
+test "columns that can't all be positive are named" {
+  var system = System.reduce([[1, -1, 0, 0], [1, -1, 1, 2]], 4)
+  expect system.seek_positive([true, true, true, true]) == :blocked([2, 3])
+  expect system.seek_positive([true, true, true, false]) == :found
+}
+
+test "the search ends with a solution, or with a reason that there's none" (
+  matrix: Matrix,
+  wanted: [Bool; 5],
+) {
+  var system = reduce(matrix)
+  freedom = system.freedom()
+  search = system.seek_positive(wanted)
+  expect system.freedom() == freedom
+
+  match search {
+    :found => {
+      solution = system.solution(List.filled(freedom, 1))
+      expect fractions.smallest_whole_numbers(solution) is some(numbers) and solves(numbers, matrix)
+      for column, value in solution { expect value.is_positive() or not wanted[column] }
+    }
+    :blocked(columns) => {
+      expect columns.all(column => wanted[column])
+
+      // Try every solution in which the columns are from -2 to 2.
+      for code in 0..3125 {
+        numbers = List.filled_by(5, column => code / Int(5).pow(column) % 5 - 2)
+        if columns.all(column => numbers[column] > 0) { expect not solves(numbers, matrix) }
+      }
+    }
+  }
+}
