@@ -1,0 +1,51 @@
+// Picks solutions to show when an equation has several. Small ones are preferred, since those are
+// what students will write.
+import ./elimination { System }
+import ./fractions { Fraction }
+
+// How many combinations of small values to try. More would only give prettier examples.
+const search_budget = 1000
+
+// Returns different positive solutions, each in its smallest whole numbers, with the least total
+// first. There are at least three, unless some are left out because they don't fit in an Int.
+//
+// `seek_positive` must have succeeded for all of the system's columns.
+pub fn small_solutions(system: System) -> List<List<Int>> {
+  require system.freedom() >= 2
+
+  var solutions = small_combinations(system.freedom()).map(values => system.solution(values))
+  for free_column in 0..2 {
+    if nudged_solution(system, free_column) is some(solution) { solutions.push(solution) }
+  }
+
+  var found = solutions
+    .filter(solution => is_positive(solution))
+    .filter_map(solution => fractions.smallest_whole_numbers(solution))
+  found.sort_by(numbers => (numbers.sum(number => i128(number)), numbers[..]))
+  found.dedup()
+  found
+}
+
+fn is_positive(solution: [Fraction]) -> Bool { solution.all(value => value.is_positive()) }
+
+// Returns every list of `size` numbers from 1 up to the most that the budget allows.
+fn small_combinations(size: Int) -> List<List<Int>> {
+  require size >= 1
+
+  var most = 1
+  while (most + 1).checked_pow(size) is some(count) and count <= search_budget { most += 1 }
+  List.filled_by(most.pow(size), code => List.filled_by(size, at => code / most.pow(at) % most + 1))
+}
+
+// The small combinations may all miss a narrow range of positive solutions. But equal free values
+// give one, and so does raising one of them by a small enough fraction.
+fn nudged_solution(system: System, free_column: Int) -> List<Fraction>? {
+  for doublings in 0..63 {
+    var values = List.filled(system.freedom(), 1 << doublings)
+    values[free_column] += 1
+    solution = system.solution(values)
+    if is_positive(solution) { return solution }
+  }
+
+  none
+}
