@@ -1,0 +1,55 @@
+import ./fractions { Fraction, Fractions }
+
+fn verdict(line: Str) -> Verdict { solve(equations.parse(line)) }
+
+fn answer(line: Str) -> List<Int>? {
+  :single(balance) = verdict(line) else return none
+  balance.coefficients
+}
+
+test "textbook equations get their textbook answers" {
+  expect answer("H2O(l) -> H2O(g)") == [1, 1]
+  expect answer("C8H18 + O2 -> CO2 + H2O") == [2, 25, 16, 18]
+  expect answer("Ca3(PO4)2 + SiO2 + C -> CaSiO3 + P4 + CO") == [2, 6, 10, 6, 1, 10]
+  expect answer("KMnO4 + HCl -> KCl + MnCl2 + H2O + Cl2") == [2, 16, 2, 2, 8, 5]
+  expect answer("CuSO4*5H2O -> CuSO4 + H2O") == [1, 1, 5]
+  expect answer("Cu + Ag^+ -> Cu^2+ + Ag") == [1, 2, 1, 2]
+  expect answer("Cr2O7^2- + H^+ + e^- -> Cr^3+ + H2O") == [1, 14, 6, 2, 7]
+  expect answer("K4[Fe(CN)6] + KMnO4 + H2SO4 -> KHSO4 + Fe2(SO4)3 + MnSO4 + HNO3 + CO2 + H2O")
+    == [10, 122, 299, 162, 5, 122, 60, 60, 188]
+  expect answer(
+    "[Cr(N2H4CO)6]4[Cr(CN)6]3 + KMnO4 + H2SO4 -> K2Cr2O7 + MnSO4 + CO2 + KNO3 + K2SO4 + H2O"
+  ) == [10, 1176, 1399, 35, 1176, 420, 660, 223, 1879]
+}
+
+test "several independent balances are counted, with examples" {
+  expect verdict("KClO3 + HCl -> KCl + ClO2 + Cl2 + H2O") is :several(2, shown)
+    and shown.size == 3
+    and shown[0].coefficients == [2, 4, 2, 2, 1, 2]
+  expect verdict("C + H2 -> CH4 + C2H6 + C3H8") is :several(3, _)
+
+  // A catalyst can have any coefficient.
+  expect verdict("H2O2 + MnO2 -> H2O + O2 + MnO2") is :several(2, _)
+}
+
+test "no answer is given if a coefficient would be zero or negative" {
+  expect verdict("H2O -> H2O2") is :impossible
+  expect verdict("H2 + O2 + N2 -> H2O") is :impossible
+  expect verdict("C + O2 + H2 + H2O -> CO2") is :impossible
+}
+
+test "coefficients or totals beyond 64 bits are refused" {
+  expect answer("H + O -> H9223372036854775807O") == [Int.max_value(), 1, 1]
+  expect verdict("H4294967297 -> H4294967296") fails :too_large
+  expect verdict("H + O4294967296 -> H4294967296O") fails :too_large
+}
+
+test "several balances are still reported if their examples are too large" {
+  expect verdict("H4294967297 + C -> H4294967296 + C") is :several(2, shown) and shown.is_empty()
+}
+
+test "a mistake in the arithmetic is caught by the recount" {
+  // Without the right divisor, the coefficients come out as 4, 2 and 4.
+  Fractions.greatest_common_divisor.answer_next(Fraction { text: "1/4" })
+  expect verdict("H2 + O2 -> H2O") fails :wrong
+}
