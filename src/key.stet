@@ -1,0 +1,99 @@
+// Lays out the answer key, with a numbered entry for each equation on the worksheet.
+import printf
+import unicode
+import ./equations { Side }
+import ./recount { Balance, Rejection }
+import ./solver { Verdict }
+
+pub data Key {
+  text: Text = "",
+  equation_count: Int = 0,
+  unanswered_count: Int = 0,  // Equations that didn't get a single answer.
+}
+
+// Adds an entry for a line of the worksheet, unless it's blank or a comment.
+pub fn Key.add(edit self, line: Str, line_number: Int) {
+  if line.is_blank() or line.trim().starts_with("#") { return }
+
+  entry = entry_for(line, line_number)
+  if @equation_count > 0 { @text.add("\n") }
+  @equation_count += 1
+  if not entry.is_answered { @unanswered_count += 1 }
+
+  label = "{@equation_count}. "
+  question = printf.replace_control_chars(line.trim().replace("\t", " "))
+  @text.add("{label}{question}\n{indented(entry.text, label.size)}")
+}
+
+type Entry { text: Text, is_answered: Bool = false }
+
+fn entry_for(line: Str, line_number: Int) -> Entry {
+  equation = equations.parse(line) catch e {
+    return Entry { text: "Not understood: line {line_number}, column {e.column}: {e.message}." }
+  }
+
+  verdict = solver.solve(equation) catch rejection { return Entry { text: refusal(rejection) } }
+  Entry { text: explanation(verdict), is_answered: verdict is :single(_) }
+}
+
+table refusal(rejection: Rejection) -> Str {
+  :too_large => "Refused: the coefficients are too large to check."
+  :wrong     => "Refused: the answer failed its recount. This is a fault in the program."
+}
+
+fn explanation(verdict: Verdict) -> Text {
+  match verdict {
+    :single(balance) => "Balanced: {with_tally(balance)}"
+    :several(independent, examples) => several_answers(independent, examples)
+    :impossible => "Can't be balanced as written."
+  }
+}
+
+fn several_answers(independent: Int, examples: [Balance]) -> Text {
+  var text = "No single answer: there are {independent} independent balances.\n"
+  text.add("Any positive coefficients that balance it are correct.\n")
+  for at, example in examples { text.add("Example {at + 1}: {with_tally(example)}") }
+  if examples.size < solver.example_count {
+    text.add("Examples that were too large to check are left out.\n")
+  }
+
+  text
+}
+
+fn with_tally(balance: Balance) -> Text {
+  var rows: List<List<Text>> = [["", "left", "right"]]
+  for total in balance.tally {
+    rows.push(match total.quantity {
+      :atoms(symbol) => [symbol, "{total.left}", "{total.right}"]
+      :charge => ["charge", signed(total.left), signed(total.right)]
+    })
+  }
+
+  tally = unicode.format_table(rows, [:left, :right, :right])
+  "{side_text(balance, :left)} -> {side_text(balance, :right)}\n{indented(tally, 2)}"
+}
+
+fn side_text(balance: Balance, side: Side) -> Text {
+  var terms = List<Text>()
+  for at, substance in balance.equation.substances {
+    if substance.side != side { continue }
+    coefficient = balance.coefficients[at]
+    terms.push(
+      if coefficient == 1 {
+        substance.formula.text
+      } else {
+        "{coefficient} {substance.formula.text}"
+      }
+    )
+  }
+
+  terms.join(" + ")
+}
+
+fn signed(charge: Int) -> Text {
+  if charge > 0 { "+{charge}" } else { "{charge}" }
+}
+
+fn indented(text: Str, width: Size) -> Text {
+  text.lines().map(line => "{" ".repeat(width)}{line}\n").join("")
+}
