@@ -1,8 +1,9 @@
 // Lays out the answer key, with a numbered entry for each equation on the worksheet.
 import printf
 import unicode
-import ./equations { Side }
+import ./equations { Equation, Side, Substance }
 import ./recount { Balance, Rejection }
+import ./repairs { Repair }
 import ./solver { Verdict }
 
 pub data Key {
@@ -33,7 +34,7 @@ fn entry_for(line: Str, line_number: Int) -> Entry {
   }
 
   verdict = solver.solve(equation) catch rejection { return Entry { text: refusal(rejection) } }
-  Entry { text: explanation(verdict), is_answered: verdict is :single(_) }
+  Entry { text: explanation(equation, verdict), is_answered: verdict is :single(_) }
 }
 
 table refusal(rejection: Rejection) -> Str {
@@ -41,11 +42,11 @@ table refusal(rejection: Rejection) -> Str {
   :wrong     => "Refused: the answer failed its recount. This is a fault in the program."
 }
 
-fn explanation(verdict: Verdict) -> Text {
+fn explanation(equation: Equation, verdict: Verdict) -> Text {
   match verdict {
     :single(balance) => "Balanced: {with_tally(balance)}"
     :several(independent, examples) => several_answers(independent, examples)
-    :impossible => "Can't be balanced as written."
+    :impossible(options) => no_answer(equation, options)
   }
 }
 
@@ -58,6 +59,23 @@ fn several_answers(independent: Int, examples: [Balance]) -> Text {
   }
 
   text
+}
+
+fn no_answer(equation: Equation, options: [Repair]) -> Text {
+  var text = "Can't be balanced as written.\n"
+  for repair in options { text.add("{advice(equation, repair)}.\n") }
+  text
+}
+
+fn advice(equation: Equation, repair: Repair) -> Text {
+  "{names(repair.dropped.map(at => equation.substances[at]))} would have to drop out"
+}
+
+// Lists the substances as in "A", "A and B" or "A, B and C".
+fn names(substances: [Substance]) -> Text {
+  var formulas = substances.map(substance => substance.formula.text)
+  last = formulas.pop() else panic("there's a substance to name")
+  if formulas.is_empty() { last } else { "{formulas.join(", ")} and {last}" }
 }
 
 fn with_tally(balance: Balance) -> Text {

@@ -44,6 +44,13 @@ test "an answer that fails its recount isn't shown" {
     == "Refused: the answer failed its recount. This is a fault in the program."
 }
 
+test "substances that would have to drop out are named" {
+  expect warning("H2 + O2 + N2 -> H2O")
+    == "Can't be balanced as written.\nN2 would have to drop out."
+  expect warning("C + O2 + Ar + N2 -> CO + CO2 + NH3")
+    == "Can't be balanced as written.\nAr, N2 and NH3 would have to drop out."
+}
+
 table Damage | text: Str {
   nothing    | ""
   digit      | "7"

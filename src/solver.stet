@@ -5,6 +5,7 @@ import ./equations { Equation }
 import ./examples
 import ./fractions
 import ./recount { Balance, Rejection }
+import ./repairs { Repair }
 
 pub const example_count = 3
 
@@ -12,7 +13,7 @@ pub type Verdict =
   | single(Balance)
   // There are fewer than `example_count` examples only if the others were too large to check.
   | several(independent: Int, examples: List<Balance>)
-  | impossible
+  | impossible(List<Repair>)
 
 // Fails with a recount.Rejection if the answer can't be checked, or turns out to be wrong.
 pub fn solve(equation: Equation) -> Verdict {
@@ -23,7 +24,7 @@ pub fn solve(equation: Equation) -> Verdict {
 
   var system = conservation.system_for(equation)
   if system.seek_positive(List.filled(equation.substances.size, true)) is :blocked(_) {
-    return :impossible
+    return :impossible(repairs.for_equation(equation))
   }
 
   // One positive solution is enough for the rest to matter, since any other solution can be added

@@ -33,9 +33,9 @@ test "several independent balances are counted, with examples" {
 }
 
 test "no answer is given if a coefficient would be zero or negative" {
-  expect verdict("H2O -> H2O2") is :impossible
-  expect verdict("H2 + O2 + N2 -> H2O") is :impossible
-  expect verdict("C + O2 + H2 + H2O -> CO2") is :impossible
+  expect verdict("H2O -> H2O2") is :impossible(_)
+  expect verdict("H2 + O2 + N2 -> H2O") is :impossible(_)
+  expect verdict("C + O2 + H2 + H2O -> CO2") is :impossible(_)
 }
 
 test "coefficients or totals beyond 64 bits are refused" {
