@@ -5,8 +5,8 @@
   unbalanced equations. A typed coefficient is refused, since ignoring it might let a teacher think
   that it had settled a question with several answers.
 - **Which substance "would have to" switch sides, when there's a choice?** Moving one set of
-  substances can work as well as moving another. The key names one set that works and has no
-  needless member. If dropping substances would work too, it names those as well.
+  substances can work as well as moving another. The key names the smallest sets that it finds, as
+  alternatives. If dropping substances would work too, it names those first.
 - **How large is "too large to check"?** We take it to be what a signed 64-bit number can't hold.
 
 ## Rules that must always hold

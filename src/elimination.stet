@@ -53,6 +53,10 @@ fn System.add_row(edit self, pivot: Size, entries: [Fraction]) {
 // How many independent solutions there are, which is the number of free columns.
 pub fn System.freedom(self) -> Int { @column_count - @rows.size }
 
+pub fn System.is_always_zero(self, column: Size) -> Bool {
+  @rows.any(row => row.pivot == column and row.entries.count(entry => not entry.is_zero()) == 1)
+}
+
 // Returns the solution in which the free columns, in order, have these values.
 pub fn System.solution(self, free_values: [Int]) -> List<Fraction> {
   require free_values.size == @freedom()

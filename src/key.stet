@@ -63,12 +63,30 @@ fn several_answers(independent: Int, examples: [Balance]) -> Text {
 
 fn no_answer(equation: Equation, options: [Repair]) -> Text {
   var text = "Can't be balanced as written.\n"
-  for repair in options { text.add("{advice(equation, repair)}.\n") }
+  for at, repair in options {
+    if at > 0 { text.add("Or else ") }
+    text.add("{advice(equation, repair)}.\n")
+  }
+
+  if options.is_empty() {
+    text.add("Every substance would have to drop out, and switching sides wouldn't help.\n")
+  }
+
   text
 }
 
 fn advice(equation: Equation, repair: Repair) -> Text {
-  "{names(repair.dropped.map(at => equation.substances[at]))} would have to drop out"
+  dropped = repair.dropped.map(at => equation.substances[at])
+  var changes = List<Text>()
+  if not dropped.is_empty() { changes.push("{names(dropped)} would have to drop out") }
+  for side in Side.all {
+    moved =
+      repair.switched.map(at => equation.substances[at]).filter(substance => substance.side == side)
+    if moved.is_empty() { continue }
+    changes.push("{names(moved)} would have to switch to the {side.opposite()} side")
+  }
+
+  changes.join(", and ")
 }
 
 // Lists the substances as in "A", "A and B" or "A, B and C".

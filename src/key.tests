@@ -51,6 +51,28 @@ test "substances that would have to drop out are named" {
     == "Can't be balanced as written.\nAr, N2 and NH3 would have to drop out."
 }
 
+test "substances that would have to switch sides are named" {
+  expect warning("NaOH + HCl + H2O -> NaCl")
+    == "Can't be balanced as written.\nH2O would have to switch to the right side."
+  expect warning("CH4 + Ar -> CO2 + H2O + O2") == """
+    Can't be balanced as written.
+    Ar would have to drop out, and O2 would have to switch to the left side.
+    """
+  expect warning("C + O2 + H2 + H2O -> CO2") == """
+    Can't be balanced as written.
+    H2 and H2O would have to drop out.
+    Or else H2O would have to switch to the right side.
+    Or else H2 would have to switch to the right side.
+    """
+}
+
+test "an equation that no change can save says so" {
+  expect warning("H2O -> H2O2") == """
+    Can't be balanced as written.
+    Every substance would have to drop out, and switching sides wouldn't help.
+    """
+}
+
 table Damage | text: Str {
   nothing    | ""
   digit      | "7"

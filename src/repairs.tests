@@ -12,3 +12,26 @@ test "dropping everything is no repair" {
   expect dropped("H2O -> H2O2") is none
   expect dropped("NaOH + HCl + H2O -> NaCl") is none
 }
+
+fn switched(line: Str) -> List<List<Size>> {
+  by_switching(equations.parse(line)).map(repair => repair.switched)
+}
+
+test "the misplaced substance is switched, and not all of the others" {
+  expect switched("H2O + NaOH + HCl -> NaCl") == [[0]]
+  expect switched("KMnO4 + HCl + H2O -> KCl + MnCl2 + Cl2") == [[2]]
+  expect switched("Fe^3+ -> Fe^2+ + e^-") == [[2]]
+}
+
+test "a tie gives both choices" {
+  expect switched("Zn + ZnCl2 -> HCl + H2") == [[1, 2], [0, 3]]
+}
+
+test "two separate mistakes are both found" {
+  expect switched("NH3 + N2 + H2 + Na -> NaCl + Cl2").has([0, 5])
+}
+
+test "nothing is switched if that can't help" {
+  expect switched("H2 + O2 + N2 -> H2O").is_empty()
+  expect switched("H2O -> H2O2").is_empty()
+}
