@@ -1,7 +1,7 @@
 // Lays out the answer key, with a numbered entry for each equation on the worksheet.
 import printf
 import unicode
-import ./equations { Equation, Side, Substance }
+import ./equations { Equation, Quantity, Side, Substance }
 import ./recount { Balance, Rejection }
 import ./repairs { Repair }
 import ./solver { Verdict }
@@ -72,7 +72,20 @@ fn no_answer(equation: Equation, options: [Repair]) -> Text {
     text.add("Every substance would have to drop out, and switching sides wouldn't help.\n")
   }
 
+  for quantity in equation.quantities() {
+    if one_sided_note(equation, quantity) is some(note) { text.add("{note}\n") }
+  }
+
   text
+}
+
+// An element that's on only one side usually means a typo or a forgotten substance.
+fn one_sided_note(equation: Equation, quantity: Quantity) -> Text? {
+  :atoms(symbol) = quantity else return none
+  holders = equation.substances.filter(substance => substance.amount(quantity) > 0)
+  side = (try holders.first()).side
+  if holders.any(holder => holder.side != side) { return none }
+  "{symbol} appears only on the {side} side, in {names(holders)}."
 }
 
 fn advice(equation: Equation, repair: Repair) -> Text {

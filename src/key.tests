@@ -45,24 +45,40 @@ test "an answer that fails its recount isn't shown" {
 }
 
 test "substances that would have to drop out are named" {
-  expect warning("H2 + O2 + N2 -> H2O")
-    == "Can't be balanced as written.\nN2 would have to drop out."
-  expect warning("C + O2 + Ar + N2 -> CO + CO2 + NH3")
-    == "Can't be balanced as written.\nAr, N2 and NH3 would have to drop out."
+  expect warning("SO2 + H2O + O2 -> H2SO3")
+    == "Can't be balanced as written.\nO2 would have to drop out."
+  expect warning("H2 + O2 + N2 -> H2O") == """
+    Can't be balanced as written.
+    N2 would have to drop out.
+    N appears only on the left side, in N2.
+    """
+  expect warning("C + O2 + Ar + N2 -> CO + CO2 + NH3") == """
+    Can't be balanced as written.
+    Ar, N2 and NH3 would have to drop out.
+    Ar appears only on the left side, in Ar.
+    H appears only on the right side, in NH3.
+    """
 }
 
 test "substances that would have to switch sides are named" {
-  expect warning("NaOH + HCl + H2O -> NaCl")
-    == "Can't be balanced as written.\nH2O would have to switch to the right side."
+  expect warning("NaOH + HCl + H2O -> NaCl") == """
+    Can't be balanced as written.
+    H2O would have to switch to the right side.
+    O appears only on the left side, in NaOH and H2O.
+    H appears only on the left side, in NaOH, HCl and H2O.
+    """
   expect warning("CH4 + Ar -> CO2 + H2O + O2") == """
     Can't be balanced as written.
     Ar would have to drop out, and O2 would have to switch to the left side.
+    Ar appears only on the left side, in Ar.
+    O appears only on the right side, in CO2, H2O and O2.
     """
   expect warning("C + O2 + H2 + H2O -> CO2") == """
     Can't be balanced as written.
     H2 and H2O would have to drop out.
     Or else H2O would have to switch to the right side.
     Or else H2 would have to switch to the right side.
+    H appears only on the left side, in H2 and H2O.
     """
 }
 
