@@ -1,0 +1,175 @@
+// Compares the solver with a slow model on generated equations. The model uses whole numbers and a
+// different method, and calls none of the program's code.
+import ./equations
+import ./repairs { Repair }
+import ./solver
+
+type Subscript = Int where 0 <= it <= 3
+type Charge = Int where -1 <= it <= 1
+data Species { carbon: Subscript, hydrogen: Subscript, oxygen: Subscript, charge: Charge }
+type Terms = List<Species> where 1 <= it.size <= 3
+
+// What one substance adds to the left side's surplus of carbon, hydrogen, oxygen and charge.
+type Column = List<Int>
+
+fn Species.is_electron(self) -> Bool { @carbon + @hydrogen + @oxygen == 0 }
+
+fn Species.typed(self) -> Text {
+  if @is_electron() { return "e^-" }
+
+  var text = "C".repeat(@carbon)
+  if @hydrogen > 0 { text.add("H{@hydrogen}") }
+  if @oxygen > 0 { text.add("(O){@oxygen}") }
+  if @charge != 0 {
+    text.add(if @charge > 0 { "^+" } else { "^-" })
+  }
+
+  text
+}
+
+fn Species.column(self) -> Column {
+  [@carbon, @hydrogen, @oxygen, if @is_electron() { -1 } else { @charge }]
+}
+
+fn negated(column: Column) -> Column { column.map(amount => -amount) }
+
+// Returns `x * a + y * b`, divided by any common factor.
+fn combined(x: Int, a: [Int], y: Int, b: [Int]) -> List<Int> {
+  sum = List.filled_by(a.size, at => x * a[at] + y * b[at])
+  var factor = 0
+  for number in sum { factor = factor.gcd(number) }
+  if factor == 0 { sum } else { sum.map(number => number / factor) }
+}
+
+fn surplus(columns: [Column], mixture: [Int], quantity: Int) -> Int {
+  List.filled_by(columns.size, at => mixture[at] * columns[at][quantity]).sum()
+}
+
+// Returns balances with no negative coefficient, of which every other is a mixture. For each
+// quantity in turn, it pairs every mixture that has too much with every one that has too little.
+fn basic_balances(columns: [Column]) -> List<List<Int>> {
+  size = columns.size
+  var mixtures =
+    List.filled_by(size, one => List.filled_by(size, at => if at == one { 1 } else { 0 }))
+  for quantity in 0..4 {
+    var next = Set.of(mixtures.filter(mixture => surplus(columns, mixture, quantity) == 0))
+    for high in mixtures {
+      for low in mixtures {
+        (over, under) = (surplus(columns, high, quantity), -surplus(columns, low, quantity))
+        if over > 0 and under > 0 { next.add(combined(under, high, over, low)) }
+      }
+    }
+
+    mixtures = next.keys()
+  }
+
+  mixtures
+}
+
+// The positions of the substances that no balance can use.
+fn unusable(columns: [Column]) -> List<Int> {
+  balances = basic_balances(columns)
+  List.filled_by(columns.size, at => at).filter(at => balances.all(balance => balance[at] == 0))
+}
+
+fn rank(vectors: [List<Int>]) -> Int {
+  [first, ..] = vectors else return 0
+  at = first.find_where(number => number != 0) else return rank(vectors[1..])
+  1 + rank(vectors[1..].map(other => combined(first[at], other, -other[at], first)))
+}
+
+fn repair_works(columns: [Column], repair: Repair) -> Bool {
+  var changed = List<Column>()
+  for at, column in columns {
+    if repair.dropped.has(at) { continue }
+    changed.push(if repair.switched.has(at) { negated(column) } else { column })
+  }
+
+  not changed.is_empty() and unusable(changed).is_empty()
+}
+
+fn check_repairs(columns: [Column], options: [Repair]) {
+  // The list is empty only if no mixture balances, even with negative coefficients.
+  expect options.is_empty() == (rank(columns) == columns.size)
+  for repair in options {
+    expect repair_works(columns, repair)
+
+    // No substance is switched needlessly.
+    for spared in repair.switched {
+      expect not repair_works(columns, Repair {
+        ..repair,
+        switched: repair.switched.filter(at => at != spared),
+      })
+    }
+  }
+
+  stuck = unusable(columns)
+  if stuck.size < columns.size {
+    expect options[0].dropped.map(at => Int(at)) == stuck and options[0].switched.is_empty()
+  }
+
+  for at in 0..columns.size {
+    single_switch = Repair { dropped: [], switched: [at] }
+    expect options.has(single_switch) == repair_works(columns, single_switch)
+  }
+}
+
+// Returns which kind of verdict it checked.
+fn check_against_model(left: [Species], right: [Species]) -> Text {
+  line =
+    "{left.map(each => each.typed()).join(" + ")} -> {right.map(each => each.typed()).join(" + ")}"
+  columns = left.map(each => each.column()) + right.map(each => negated(each.column()))
+  is_possible = unusable(columns).is_empty()
+
+  match solver.solve(equations.parse(line)) {
+    :single(balance) => {
+      expect is_possible and basic_balances(columns) == [balance.coefficients]
+      "single"
+    }
+    :several(independent, examples) => {
+      expect is_possible and independent >= 2 and independent == rank(basic_balances(columns))
+      expect Set.of(examples.map(example => example.coefficients)).size == 3
+      for example in examples {
+        for quantity in 0..4 { expect surplus(columns, example.coefficients, quantity) == 0 }
+      }
+
+      "several"
+    }
+    :impossible(options) => {
+      expect not is_possible
+      check_repairs(columns, options)
+      if options.any(repair => not repair.switched.is_empty()) {
+        "switch"
+      } else if options.is_empty() {
+        "hopeless"
+      } else {
+        "drop"
+      }
+    }
+  }
+}
+
+test "generated equations get the model's verdict" (left: Terms, right: Terms) {
+  _ = check_against_model(left, right)
+}
+
+// Few generated equations balance, so this also tries every one over a few real substances.
+test "every equation over six substances gets the model's verdict" {
+  set_time_limit(120s)
+  substances = [(1, 0, 0), (0, 0, 2), (1, 0, 1), (1, 0, 2), (0, 2, 0), (0, 2, 1)].map(
+    ((carbon, hydrogen, oxygen)) => Species { carbon, hydrogen, oxygen, charge: 0 }
+  )
+
+  var kinds = Set<Text>()
+  for code in 0..Int(3).pow(6) {
+    var left = List<Species>(), right = List<Species>()
+    for at, species in substances {
+      place = code / Int(3).pow(at) % 3
+      if place == 1 { left.push(species) } else if place == 2 { right.push(species) }
+    }
+
+    if not left.is_empty() and not right.is_empty() { kinds.add(check_against_model(left, right)) }
+  }
+
+  expect kinds.keys().sorted() == ["drop", "hopeless", "several", "single", "switch"]
+}
