@@ -10,6 +10,7 @@ fn refusal(line: Str) -> Text {
 test "any arrow divides the sides, with or without spaces" {
   expect sides(each("H2 + O2 -> H2O", "H2+O2->H2O", " H2+ O2\t= H2O ", "H2 +O2 → H2O"))
     == "left H2, left O2, right H2O"
+  expect sides("H2O (l) -> H2O (g) ") == "left H2O (l), right H2O (g)"
   expect sides("Na^++Cl^-->NaCl(s)") == "left Na^+, left Cl^-, right NaCl(s)"
 }
 
@@ -25,6 +26,7 @@ test "a charge without a caret is refused" {
 
 test "other slips are refused, with their column" {
   expect refusal("2 H2 + O2 -> H2O") == "1: expected a formula with no number in front of it"
+  expect refusal("H₂ -> H") == "2: counts are typed as plain digits, as in H2O"
   expect refusal("H2 + O2") == "8: expected + or ->"
   expect refusal("H2 O2 -> H2O") == "4: expected + or ->"
   expect refusal("CaOH)2 -> Ca") == "5: expected + or ->"

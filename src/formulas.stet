@@ -19,6 +19,8 @@ pub fn read_formula(edit input: Scanner) -> Formula {
   start = input.offset()
   if input.eat("e^-") { return Formula { text: "e^-", atoms: Map(), charge: -1 } }
 
+  if input.rest.starts_with("e-") { fail input.error("an electron is typed as e^-") }
+
   var atoms = read_atoms(edit input)
   while input.eat("*") or input.eat("·") {
     molecules = read_count(edit input)
@@ -27,7 +29,7 @@ pub fn read_formula(edit input: Scanner) -> Formula {
   }
 
   charge = if input.eat("^") { read_charge(edit input) } else { 0 }
-  if state_ahead(input) is some(state) { _ = input.eat(state) }
+  skip_state(edit input)
   Formula { text: input.text_since(start), atoms, charge }
 }
 
@@ -68,6 +70,13 @@ fn state_ahead(input: Scanner) -> Text? {
   states.first_where(state => input.rest.starts_with(state))
 }
 
+// A state may have spaces before it, as in "H2O (l)".
+fn skip_state(edit input: Scanner) {
+  var ahead = copy input
+  ahead.skip_while(" ")
+  if states.any(state => ahead.eat(state)) { input = ahead }
+}
+
 fn read_symbol(edit input: Scanner) -> Text {
   start = input.offset()
   _ = input.next()
@@ -93,9 +102,16 @@ fn read_count(edit input: Scanner) -> Count {
 
 fn read_charge(edit input: Scanner) -> Int {
   size = read_count(edit input)
-  if input.eat("+") { return size }
-  if input.eat("-") { return -size }
-  fail input.error("expected + or -, as in Na^+ or SO4^2-")
+  is_positive = input.eat("+")
+  if not is_positive and not input.eat("-") {
+    fail input.error("expected + or -, as in Na^+ or SO4^2-")
+  }
+
+  if input.peek() is some('0'..='9') {
+    fail input.error("a charge's sign comes last, as in SO4^2-")
+  }
+
+  if is_positive { size } else { -size }
 }
 
 // Adds `copies` of a group that ends at `input`'s position.

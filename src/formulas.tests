@@ -43,6 +43,8 @@ test "slips are refused, with their column" {
   expect refusal("Ca[OH(aq)") == "6: expected ]"
   expect refusal("Ca()2") == "4: expected an element, such as H or Cl"
   expect refusal("CuSO4*5") == "8: expected an element, such as H or Cl"
+  expect refusal("e-") == "1: an electron is typed as e^-"
+  expect refusal("Mg^+2") == "5: a charge's sign comes last, as in SO4^2-"
   expect refusal("Fe^3") == "5: expected + or -, as in Na^+ or SO4^2-"
 }
 
