@@ -1,0 +1,38 @@
+#!/bin/sh
+# Runs the built program, $PROGRAM, on input far larger than a real worksheet.
+set -eu
+
+# Ten thousand equations.
+awk 'BEGIN { for (i = 0; i < 10000; i++) print "KMnO4 + HCl -> KCl + MnCl2 + H2O + Cl2" }' > long
+"$PROGRAM" long > out
+test "$(grep -cF '2 KMnO4 + 16 HCl -> 2 KCl + 2 MnCl2 + 8 H2O + 5 Cl2' out)" = 10000
+
+# Five hundred substances, which have two elements between them.
+awk 'BEGIN { printf "C + H2 -> CH4"; for (n = 2; n <= 498; n++) printf " + C%dH%d", n, 2 * n + 2 }' > wide
+code=0
+"$PROGRAM" wide > out 2> err || code=$?
+test "$code" = 1
+grep -qF 'there are 498 independent balances' out
+test "$(grep -c 'Example' out)" = 3
+
+# Prints an equation with small subscripts in which each element multiplies the coefficients by 100.
+chain() {
+  echo "$@" | awk '{
+    left = $1
+    for (i = 1; i < NF; i++) {
+      term = $i "100" $(i + 1)
+      if (i % 2 == 0) left = left " + " term; else right = right (right ? " + " : "") term
+    }
+    print left " -> " right " + " $NF
+  }'
+}
+
+chain H He Li Be B C N O F > fits
+"$PROGRAM" fits > out
+grep -qF 'Balanced: 10000000000000000 H + ' out
+
+chain H He Li Be B C N O F Ne Na > too_large
+code=0
+"$PROGRAM" too_large > out 2> err || code=$?
+test "$code" = 1
+grep -qF 'Refused: the coefficients are too large to check.' out
