@@ -14,9 +14,23 @@
    gives the true counts.
 2. Every coefficient that's shown is a positive whole number, and they have no common factor.
 3. I'm never given one answer when a student could correctly give another. I'm told that there's no
-   single answer, and see at least two different ones.
+   single answer, and see different examples, unless they're too large to check.
 4. I'm never told that an equation can't be balanced when it can. If a substance would have to drop
    out or switch sides, it's named.
 5. A formula is counted as I wrote it, or else refused. It's never guessed at.
 6. A number that's too large to check is refused, and never wrapped or rounded.
 7. A bad equation doesn't cost me the rest of the key, or shift its numbering.
+
+## Other rules
+- Symbols must be among the 118 elements. Isotopes such as D, and placeholders such as R, are refused.
+- A number can't start with 0, so the slip `C02` is refused. So are a dot in a formula, subscript
+  characters, and a charge with no caret.
+- A substance that's written twice, such as a catalyst on both sides, counts as two. That gives
+  several independent balances.
+- Equations are numbered from 1, including those that aren't understood. A coefficient of 1 isn't
+  printed, and the tally always has a line for charge.
+- Examples are in lowest terms, smallest first. They come from a limited search, so a smaller one
+  may exist. Any that's too large to check is left out, and the entry says so.
+- Every way to mend an equation by switching just one substance is listed. If it takes more, the sets
+  that are listed work and have no needless member, but a smaller set may exist.
+- An equation that can't be balanced also gets a line for each element that's on only one side.
