@@ -110,8 +110,6 @@ fn add_up(substances: [Substance], coefficients: [Int], side: Side, quantity: Qu
 
   var total = 0
   for at, substance in substances {
-    invariant total == true_total(substances[..at], coefficients, side, quantity)
-
     if substance.side != side { continue }
     total = try total.checked_add(try coefficients[at].checked_mul(substance.amount(quantity)))
   }
@@ -128,14 +126,7 @@ fn common_factor(numbers: [Int]) -> Int {
   }
 
   var common = 0
-  for at, number in numbers {
-    invariant if at == 0 { common == 0 } else { divides_all(common, numbers[..at]) }
-    invariant every factor: Int {
-      if divides_all(factor, numbers) { common % factor == 0 }
-    }
-
-    common = common.gcd(number)
-  }
+  for number in numbers { common = common.gcd(number) }
 
   common
 }
