@@ -76,6 +76,11 @@ pub fn Substance.amount(self, quantity: Quantity) -> Int {
   }
 }
 
+pub spec fn Equation.involves(self, quantity: Quantity) -> Bool {
+  :atoms(symbol) = quantity else return true
+  any substance in @substances { substance.formula.atoms.has(symbol) }
+}
+
 // Returns each element once, in the order of first appearance, and then the charge.
 pub fn Equation.quantities(self) -> List<Quantity> {
   claim result.has(:charge)
@@ -83,9 +88,21 @@ pub fn Equation.quantities(self) -> List<Quantity> {
     every symbol, _ in substance.formula.atoms { result.has(:atoms(symbol)) }
   }
 
+  claim every quantity: Quantity {
+    result.count_of(quantity) == if @involves(quantity) { 1 } else { 0 }
+  }
+
   var quantities = List<Quantity>()
   for substance in @substances {
-    for symbol, _ in substance.formula.atoms { quantities.push_unique(:atoms(symbol)) }
+    invariant every quantity: Quantity { quantities.count_of(quantity) <= 1 }
+    invariant every quantity in quantities { quantity is not :charge and @involves(quantity) }
+
+    for symbol, _ in substance.formula.atoms {
+      invariant every quantity: Quantity { quantities.count_of(quantity) <= 1 }
+      invariant every quantity in quantities { quantity is not :charge and @involves(quantity) }
+
+      quantities.push_unique(:atoms(symbol))
+    }
   }
 
   quantities.push(:charge)

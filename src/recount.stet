@@ -13,6 +13,7 @@ pub type Balance {
   claim is_proper(@equation, @coefficients)
   claim is_balanced(@equation, @coefficients)
   claim is_true_tally(@tally, @equation, @coefficients)
+  claim is_complete_tally(@tally, @equation)
 
 pub type Rejection = too_large | wrong
 
@@ -41,6 +42,14 @@ spec fn is_true_tally(tally: [Total], equation: Equation, coefficients: [Int]) -
   every total in tally {
     total.left == true_total(equation.substances, coefficients, :left, total.quantity)
       and total.right == true_total(equation.substances, coefficients, :right, total.quantity)
+  }
+}
+
+// There's one line for the charge, one for each element in the equation, and no other.
+spec fn is_complete_tally(tally: [Total], equation: Equation) -> Bool {
+  every quantity: Quantity {
+    tally.count(total => total.quantity == quantity)
+      == if equation.involves(quantity) { 1 } else { 0 }
   }
 }
 
@@ -86,6 +95,11 @@ pub fn Balance.checked(equation: Equation, coefficients: [Int]) -> Balance {
   quantities = equation.quantities()
   for at, quantity in quantities {
     invariant is_true_tally(tally, equation, coefficients)
+    invariant every quantity_asked: Quantity {
+      tally.count(total => total.quantity == quantity_asked)
+        == quantities[..at].count_of(quantity_asked)
+    }
+
     invariant every done in quantities[..at] {
       true_total(equation.substances, coefficients, :left, done)
         == true_total(equation.substances, coefficients, :right, done)
