@@ -1,3 +1,6 @@
+import big { Integer }
+import ./plain_reader
+
 fn parse(text: Str) -> Formula {
   var input = scan.new(text)
   formula = read_formula(edit input)
@@ -94,4 +97,138 @@ test "counts match a formula that's written out atom by atom" (first: Symbol, st
 
 fn subscript(n: Repeats) -> Text {
   if n == 1 { "" } else { "{n}" }
+}
+
+// Checks that the text is counted as the plain reader counts it, and refused only if it's malformed
+// or has a number beyond 64 bits. Returns whether it was accepted.
+fn check_against_plain_reader(text: Str) -> Bool {
+  expected = plain_reader.counts_in(text)
+  is_checkable = expected is some(counts) and counts.all((_, n) => n.abs().to_int() is not none)
+
+  var input = scan.new(text)
+  formula = read_formula(edit input) catch _ {
+    expect not is_checkable
+    return false
+  }
+
+  // An equation refuses whatever is left over.
+  expect input.is_at_end() == is_checkable
+  if not input.is_at_end() { return false }
+
+  var counted =
+    Map.of(formula.atoms.entry_list(), entry => (entry.key, Integer.from_int(entry.value)))
+  counted["charge"] = Integer.from_int(formula.charge)
+  expect expected == counted and formula.text == text
+  true
+}
+
+table Piece    | text: Str {
+  carbon       | "C"
+  small_o      | "o"
+  oxygen       | "O"
+  two          | "2"
+  zero         | "0"
+  open_round   | "("
+  close_round  | ")"
+  open_square  | "["
+  close_square | "]"
+  star         | "*"
+  caret        | "^"
+  plus         | "+"
+  minus        | "-"
+  state        | "(s)"
+  space        | " "
+  dot          | "."
+  electron     | "e"
+}
+
+test "every short text is counted as the plain reader counts it, or both refuse it" {
+  var texts: List<Text> = [""]
+  for _ in 0..4 {
+    texts = texts.flat_map(start => Piece.all.map(piece => "{start}{piece.text}"))
+    expect texts.count(text => check_against_plain_reader(text)) > 0
+  }
+}
+
+type Digits = Int where 1 <= it <= 999
+type Number = left_out | small(Digits) | any_size(Count)
+
+// With a few common elements, the same one often turns up in several parts of a formula.
+type Element = common(Symbol) | rare(u8)
+
+type Growth = before(Element, Number) | after(Element, Number) | bracket(Number, is_square: Bool)
+data Group { first: Element, count: Number, growth: List<Growth> } where growth.size <= 5
+data Hydrate { has_dot: Bool, molecules: Number, group: Group }
+type Charge = neutral | positive(Number) | negative(Number)
+
+table State | text: Str {
+  unstated  | ""
+  solid     | "(s)"
+  liquid    | "(l)"
+  gas       | " (g)"
+  aqueous   | "  (aq)"
+}
+
+data Draft { group: Group, hydrates: List<Hydrate>, charge: Charge, state: State }
+  where hydrates.size <= 2
+
+fn Number.typed(self) -> Text {
+  match self {
+    :left_out => ""
+    :small(n) => "{n}"
+    :any_size(n) => "{n}"
+  }
+}
+
+fn Element.typed(self) -> Text {
+  match self {
+    :common(symbol) => symbol.text
+    :rare(n) => elements.symbols.keys()[Int(n) % elements.symbols.size]
+  }
+}
+
+fn Group.typed(self) -> Text {
+  var text = "{@first.typed()}{@count.typed()}"
+  for growth in @growth {
+    text = match growth {
+      :before(element, n) => "{element.typed()}{n.typed()}{text}"
+      :after(element, n) => "{text}{element.typed()}{n.typed()}"
+      :bracket(n, true) => "[{text}]{n.typed()}"
+      :bracket(n, false) => "({text}){n.typed()}"
+    }
+  }
+
+  text
+}
+
+fn Draft.typed(self) -> Text {
+  hydrates = @hydrates.map(hydrate => {
+    dot = if hydrate.has_dot { "·" } else { "*" }
+    "{dot}{hydrate.molecules.typed()}{hydrate.group.typed()}"
+  })
+
+  charge: Text = match @charge {
+    :neutral => ""
+    :positive(n) => "^{n.typed()}+"
+    :negative(n) => "^{n.typed()}-"
+  }
+
+  "{@group.typed()}{hydrates.join("")}{charge}{@state.text}"
+}
+
+test "a formula with hydrates, a charge, a state and long counts is read in full" (draft: Draft) {
+  expect plain_reader.counts_in(draft.typed()) is not none
+  _ = check_against_plain_reader(draft.typed())
+}
+
+test "a mistyped formula is never guessed at" (
+  draft: Draft,
+  position: u8,
+  slip: Piece?,
+  cuts: Bool,
+) {
+  typed = draft.typed().char_list().map(c => "{c}")
+  at = Int(position) % typed.size
+  rest = typed[if cuts { at + 1 } else { at }..]
+  _ = check_against_plain_reader("{typed[..at].join("")}{slip?.text else ""}{rest.join("")}")
 }

@@ -1,0 +1,82 @@
+// A second reader of formulas, for tests to compare with. It's written from README.md, cuts the
+// text apart from the right, and counts in numbers of any size.
+import big { Integer }
+import ./elements
+
+const digits = ascii_set("0123456789")
+
+// Holds a count for each element's symbol, and one for "charge".
+pub type Counts = Map<Text, Integer>
+
+// Returns none if the text isn't exactly one formula.
+pub fn counts_in(formula: Str) -> Counts? {
+  if formula == "e^-" { return Map.of_pairs([("charge", Integer.from_int(-1))]) }
+
+  (body, charge) = without_state(formula).cut('^')
+  var counts: Counts = Map()
+  counts["charge"] = if charge is some(written) {
+    try charge_of(written)
+  } else {
+    Integer.from_int(0)
+  }
+
+  for at, part in body.replace("·", "*").split('*').list() {
+    group = if at == 0 { part } else { part[part.bytes.skip(0, digits)..] }
+    if not add_group(edit counts, group, try number(part[..part.size - group.size])) { return none }
+  }
+
+  counts
+}
+
+fn without_state(formula: Str) -> Str {
+  for state in ["(s)", "(l)", "(g)", "(aq)"] {
+    if formula.strip_suffix(state) is some(rest) {
+      return rest[..start_of_run(rest, c => c == ' ')]
+    }
+  }
+
+  formula
+}
+
+fn charge_of(written: Str) -> Integer? {
+  if written.strip_suffix("+") is some(size) { return number(size) }
+  (try number(try written.strip_suffix("-"))).neg()
+}
+
+fn number(written: Str) -> Integer? {
+  if written.is_empty() { return Integer.from_int(1) }
+  if written.starts_with("0") or not written.bytes.all(c => c.is_digit()) { return none }
+  Integer.parse_decimal(written)
+}
+
+// Adds the group's last element or bracket, and then the rest. Returns false if it's malformed.
+fn add_group(edit counts: Counts, group: Str, copies: Integer) -> Bool {
+  unit = group[..start_of_run(group, c => c.is_digit())]
+  times = (number(group[unit.size..]) else return false).mul(copies)
+  start = start_of_last_unit(unit) else return false
+  last = unit[start..]
+  if elements.symbols.has(last) {
+    counts[last] = times.add(counts.get(last) else Integer.from_int(0))
+  } else {
+    inside =
+      last.strip_prefix("(")?.strip_suffix(")") else last.strip_prefix("[")?.strip_suffix("]")
+    if not add_group(edit counts, inside else return false, times) { return false }
+  }
+
+  start == 0 or add_group(edit counts, unit[..start], copies)
+}
+
+fn start_of_last_unit(text: Str) -> Int? {
+  var depth = 0
+  for at, c in reverse text.bytes {
+    if c is ')' | ']' { depth += 1 } else if c is '(' | '[' { depth -= 1 }
+    if depth == 0 and c is 'A'..='Z' | '(' | '[' { return at }
+  }
+
+  none
+}
+
+// Where the bytes that pass the test begin, at the end of the text.
+fn start_of_run(text: Str, belongs: fn(u8) -> Bool) -> Int {
+  text.bytes.find_last_where(c => not belongs(c)).map(at => at + 1) else 0
+}
