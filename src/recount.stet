@@ -1,6 +1,7 @@
 // Counts every atom and charge under proposed coefficients. It works from the formulas, and shares
 // no arithmetic with the code that finds the coefficients. A Balance can only be made here.
 import ./equations { Equation, Quantity, Side, Substance }
+import ./meaning { is_balanced, true_total }
 
 // One line of a tally.
 pub data Total { quantity: Quantity, left: Int, right: Int }
@@ -30,14 +31,6 @@ spec fn divides_all(factor: Int, numbers: [Int]) -> Bool {
   factor > 0 and every number in numbers { number % factor == 0 }
 }
 
-// This speaks of every possible element, so it holds only if the recount overlooked none.
-spec fn is_balanced(equation: Equation, coefficients: [Int]) -> Bool {
-  every quantity: Quantity {
-    true_total(equation.substances, coefficients, :left, quantity)
-      == true_total(equation.substances, coefficients, :right, quantity)
-  }
-}
-
 spec fn is_true_tally(tally: [Total], equation: Equation, coefficients: [Int]) -> Bool {
   every total in tally {
     total.left == true_total(equation.substances, coefficients, :left, total.quantity)
@@ -51,29 +44,6 @@ spec fn is_complete_tally(tally: [Total], equation: Equation) -> Bool {
     tally.count(total => total.quantity == quantity)
       == if equation.involves(quantity) { 1 } else { 0 }
   }
-}
-
-// How much of the quantity is on one side, in exact arithmetic.
-spec fn true_total(
-  substances: [Substance],
-  coefficients: [Int],
-  side: Side,
-  quantity: Quantity,
-) -> Int {
-  claim if quantity is :atoms(symbol)
-      and every each in substances { not each.formula.atoms.has(symbol) } {
-    result == 0
-  }
-
-  substance = substances.last() else return 0
-  at = substances.size - 1
-  amount = match quantity {
-    :atoms(symbol) => substance.formula.atoms.get(symbol) else 0
-    :charge => substance.formula.charge
-  }
-
-  true_total(substances[..at], coefficients, side, quantity)
-    + if substance.side == side { (coefficients.get(at) else 0) * amount } else { 0 }
 }
 
 pub fn Balance.checked(equation: Equation, coefficients: [Int]) -> Balance {

@@ -1,0 +1,37 @@
+// Says what the key's statements mean, for claims to use. None of this runs, and its numbers have
+// no limit.
+import ./equations { Equation, Quantity, Side, Substance }
+
+// An amount of each substance. A negative one stands for a substance on the other side.
+pub spec data Mixture { amounts: List<Int> }
+
+// How much of the quantity is on one side.
+pub spec fn true_total(
+  substances: [Substance],
+  coefficients: [Int],
+  side: Side,
+  quantity: Quantity,
+) -> Int {
+  claim if quantity is :atoms(symbol)
+      and every each in substances { not each.formula.atoms.has(symbol) } {
+    result == 0
+  }
+
+  substance = substances.last() else return 0
+  at = substances.size - 1
+  amount = match quantity {
+    :atoms(symbol) => substance.formula.atoms.get(symbol) else 0
+    :charge => substance.formula.charge
+  }
+
+  true_total(substances[..at], coefficients, side, quantity)
+    + if substance.side == side { (coefficients.get(at) else 0) * amount } else { 0 }
+}
+
+// This speaks of every possible element, so a check can't prove it if it overlooks one.
+pub spec fn is_balanced(equation: Equation, coefficients: [Int]) -> Bool {
+  coefficients.size == equation.substances.size and every quantity: Quantity {
+    true_total(equation.substances, coefficients, :left, quantity)
+      == true_total(equation.substances, coefficients, :right, quantity)
+  }
+}
