@@ -1,6 +1,8 @@
 // Turns the laws of conservation into linear equations.
-import ./elimination { System }
+import ./elimination { System, Trace }
 import ./equations { Equation }
+import ./fractions
+import ./laws { Derivation, Weight }
 
 // Returns a system with a column for each substance, whose solutions are the coefficients that
 // conserve atoms and charge. A negative one stands for a substance on the wrong side.
@@ -11,4 +13,15 @@ pub fn system_for(equation: Equation) -> System {
   }))
 
   System.reduce(matrix, equation.substances.size)
+}
+
+// Says which quantities a row of the equation's system was made from.
+pub fn derivation(equation: Equation, trace: Trace) -> Derivation {
+  multiples = fractions.without_denominators(trace)
+  var weights = List<Weight>()
+  for at, quantity in equation.quantities() {
+    weights.push(Weight { quantity, times: multiples[at] })
+  }
+
+  weights
 }

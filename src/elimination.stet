@@ -6,14 +6,18 @@ import ./fractions { Fraction, Fractions }
 // column is 1, and every other row has 0 there.
 type Row {
   pivot: Size,
-  entries: List<Fraction>,
-  falls_short: Bool,  // Whether the pivot's unknown is below 1 when the free ones are all 1.
+  entries: List<Fraction>,  // One for each column, and then the row's trace.
+  falls_short: Bool,        // Whether the pivot's unknown is below 1 when the free ones are all 1.
 }
 
-fn Row.new(pivot: Size, take entries: List<Fraction>) -> Row {
-  sum = Fractions.weighted_sum(entries, List.filled(entries.size, 1))
+fn Row.new(pivot: Size, take entries: List<Fraction>, column_count: Size) -> Row {
+  sum = Fractions.weighted_sum(entries[..column_count], List.filled(column_count, 1))
   Row { pivot, entries, falls_short: sum.is_positive() }
 }
+
+// The multiples of the original matrix's rows that add up to a row. With these, a row can be
+// checked without repeating the elimination.
+pub type Trace = List<Fraction>
 
 // Linear equations in reduced form. A column that's no row's pivot is *free*: its unknown can have
 // any value, and the rows then give the others.
@@ -22,12 +26,13 @@ pub type System { column_count: Size, rows: List<Row> }
 // Each row of the matrix has an entry for each column.
 pub fn System.reduce(matrix: [List<Int>], column_count: Size) -> System {
   var system = System { column_count, rows: [] }
-  for numbers in matrix {
-    var entries = numbers.map(number => Fraction.whole(number))
+  for at, numbers in matrix {
+    trace = List.filled_by(matrix.size, other => if other == at { 1 } else { 0 })
+    var entries = (numbers + trace).map(number => Fraction.whole(number))
     for row in system.rows { entries = row.eliminate_from(entries) }
 
     // If nothing is left, this row follows from the earlier ones.
-    pivot = entries.find_where(entry => not entry.is_zero()) else continue
+    pivot = entries[..column_count].find_where(entry => not entry.is_zero()) else continue
     system.add_row(pivot, entries)
   }
 
@@ -42,19 +47,30 @@ fn Row.eliminate_from(self, take entries: List<Fraction>) -> List<Fraction> {
 
 // `entries` must already have 0 in the other rows' pivot columns.
 fn System.add_row(edit self, pivot: Size, entries: [Fraction]) {
-  added = Row(pivot, Fractions.divide(entries, entries[pivot]))
+  added = Row(pivot, Fractions.divide(entries, entries[pivot]), @column_count)
   for edit row in @rows {
-    if not row.entries[pivot].is_zero() { row = Row(row.pivot, added.eliminate_from(row.entries)) }
+    if not row.entries[pivot].is_zero() {
+      row = Row(row.pivot, added.eliminate_from(row.entries), @column_count)
+    }
   }
 
   @rows.push(added)
+}
+
+// Returns the same system with empty traces, which halves the work of a long search.
+pub fn System.without_traces(self) -> System {
+  rows = @rows.map(row => Row { ..row, entries: row.entries[..@column_count] })
+  System { column_count: @column_count, rows }
 }
 
 // How many independent solutions there are, which is the number of free columns.
 pub fn System.freedom(self) -> Int { @column_count - @rows.size }
 
 pub fn System.is_always_zero(self, column: Size) -> Bool {
-  @rows.any(row => row.pivot == column and row.entries.count(entry => not entry.is_zero()) == 1)
+  @rows.any(
+    row => row.pivot == column
+      and row.entries[..@column_count].count(entry => not entry.is_zero()) == 1
+  )
 }
 
 // Returns the solution in which the free columns, in order, have these values.
@@ -72,7 +88,7 @@ pub fn System.solution(self, free_values: [Int]) -> List<Fraction> {
   negated = values.map(value => -value)
   var solution = values.map(value => Fraction.whole(value))
   for row in @rows {
-    solution[row.pivot] = Fractions.weighted_sum(row.entries, negated)
+    solution[row.pivot] = Fractions.weighted_sum(row.entries[..@column_count], negated)
   }
 
   solution
@@ -83,6 +99,7 @@ pub fn System.solution(self, free_values: [Int]) -> List<Fraction> {
 //
 // With `:found`, setting every free column to 1 gives such a solution. With `:blocked`, there isn't
 // one: a sum of positive multiples of those columns, which are all wanted, is 0 in every solution.
+// The trace is that sum's.
 //
 // This is the simplex method. Always taking the first column that will do is Bland's rule, without
 // which it could cycle forever.
@@ -98,14 +115,14 @@ pub fn System.seek_positive(edit self, wanted: [Bool]) -> Search {
 
     // A wanted column may only rise from 1, while the others may go either way.
     entering = used.first_where(column => entries[column].is_negative() or not wanted[column])
-      else return :blocked(used)
+      else return :blocked(used, entries[@column_count..])
 
     leaving = @rows.remove(at)
     @add_row(entering, leaving.entries)
   }
 }
 
-pub type Search = found | blocked(columns: List<Size>)
+pub type Search = found | blocked(columns: List<Size>, trace: Trace)
 
 // Finds the row with the first wanted pivot that falls short.
 fn System.first_short_row(self, wanted: [Bool]) -> Size? {

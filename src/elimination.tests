@@ -44,7 +44,9 @@ test "a positive solution is found even if the first free columns don't give one
 
 test "columns that can't all be positive are named" {
   var system = System.reduce([[1, -1, 0, 0], [1, -1, 1, 2]], 4)
-  expect system.seek_positive([true, true, true, true]) == :blocked([2, 3])
+  expect system.seek_positive([true, true, true, true]) is :blocked(columns, trace)
+    and columns == [2, 3]
+    and shown(trace) == "-1 1"
   expect system.seek_positive([true, true, true, false]) == :found
 }
 
@@ -63,7 +65,7 @@ test "the search ends with a solution, or with a reason that there's none" (
       expect fractions.smallest_whole_numbers(solution) is some(numbers) and solves(numbers, matrix)
       for column, value in solution { expect value.is_positive() or not wanted[column] }
     }
-    :blocked(columns) => {
+    :blocked(columns, _) => {
       expect columns.all(column => wanted[column])
 
       // Try every solution in which the columns are from -2 to 2.

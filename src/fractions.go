@@ -8,6 +8,10 @@ func Divide(row []Fraction, divisor Fraction) []Fraction {
 	by := parse(divisor)
 	result := make([]Fraction, len(row))
 	for i, item := range row {
+		if item.Text == "0" {
+			result[i] = item
+			continue
+		}
 		result[i] = format(new(big.Rat).Quo(parse(item), by))
 	}
 	return result

@@ -1,5 +1,6 @@
 // Exact fractions of any size. fractions.go does the arithmetic with Go's math/big, and knows
 // nothing of chemistry or elimination. Each call works on a whole row, to keep the calls few.
+import big { Integer }
 
 // In lowest terms, as math/big writes it: "0", "7" or "-3/4".
 pub data Fraction { text: Text }
@@ -35,4 +36,30 @@ pub fn smallest_whole_numbers(row: [Fraction]) -> List<Int>? {
   }
 
   numbers
+}
+
+// Multiplies the row by its lowest common denominator. This puts the solver's evidence in the whole
+// numbers that the audit counts in. It's needed for every row, so it makes no calls to Go.
+pub fn without_denominators(row: [Fraction]) -> List<Integer> {
+  parts = row.map(item => item.parts())
+  var common = Integer.from_int(1)
+  for (_, denominator) in parts {
+    shared = common.magnitude.gcd(denominator.magnitude).to_integer()
+    common = common.mul(quotient(denominator, shared))
+  }
+
+  parts.map(((numerator, denominator)) => numerator.mul(quotient(common, denominator)))
+}
+
+fn Fraction.parts(self) -> (Integer, Integer) {
+  (numerator, denominator) = @text.cut('/')
+  (integer(numerator), integer(denominator else "1"))
+}
+
+fn integer(digits: Str) -> Integer {
+  Integer.parse_decimal(digits, digits.size) else panic("math/big writes fractions in decimal")
+}
+
+fn quotient(dividend: Integer, divisor: Integer) -> Integer {
+  dividend.div_rem_truncated(divisor)?.quotient else panic("a denominator isn't 0")
 }

@@ -27,3 +27,8 @@ test "a row is scaled to the smallest whole numbers, if they fit" {
   expect smallest_whole_numbers(row("1 1/9223372036854775807")) == [Int.max_value(), 1]
   expect smallest_whole_numbers(row("1 1/9223372036854775808")) is none
 }
+
+test "denominators are cleared, whatever their size" {
+  expect "{without_denominators(row("1/4 0 -5/6 2"))}" == "[3, 0, -10, 24]"
+  expect "{without_denominators(row("1 -1/36893488147419103232"))}" == "[36893488147419103232, -1]"
+}

@@ -119,3 +119,13 @@ proof fn adds_surplus(
     adds_surplus(before[..last], after[..last], substances[..last], weight, amounts)
   }
 }
+
+// If no term of a law's sum is negative, then each is at most the sum.
+pub proof fn no_term_exceeds(factors: [Integer], amounts: [Int]) {
+  require factors.size <= amounts.size
+  require every at, factor in factors { factor.value() * amounts[at] >= 0 }
+  claim weighted(factors, amounts) >= 0
+  claim every at, factor in factors { factor.value() * amounts[at] <= weighted(factors, amounts) }
+
+  if not factors.is_empty() { no_term_exceeds(factors[..factors.size - 1], amounts) }
+}

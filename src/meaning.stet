@@ -35,3 +35,12 @@ pub spec fn is_balanced(equation: Equation, coefficients: [Int]) -> Bool {
       == true_total(equation.substances, coefficients, :right, quantity)
   }
 }
+
+// Whether a student who wrote these coefficients would be right, if not in lowest terms.
+pub spec fn is_answer(equation: Equation, coefficients: [Int]) -> Bool {
+  is_balanced(equation, coefficients) and every coefficient in coefficients { coefficient > 0 }
+}
+
+pub spec fn has_no_answer(equation: Equation) -> Bool {
+  every mixture: Mixture { not is_answer(equation, mixture.amounts) }
+}

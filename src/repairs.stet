@@ -21,7 +21,7 @@ fn by_dropping(equation: Equation) -> Repair? {
   while not kept.is_empty() {
     var system =
       conservation.system_for(Equation { substances: kept.map(at => equation.substances[at]) })
-    :blocked(columns) = system.seek_positive(List.filled(kept.size, true))
+    :blocked(columns, _) = system.seek_positive(List.filled(kept.size, true))
       else return Repair { dropped: everything.filter(at => not kept.has(at)) }
 
     // Positive multiples of these add up to 0, so unless one is negative, they're all 0.
@@ -38,7 +38,7 @@ fn by_dropping(equation: Equation) -> Repair? {
 // in turn, and keeps the best results. That finds every repair that switches just one substance,
 // since each gets to be considered last.
 fn by_switching(equation: Equation) -> List<Repair> {
-  var system = conservation.system_for(equation)
+  var system = conservation.system_for(equation).without_traces()
   dropped = positions(equation).filter(at => system.is_always_zero(at))
   movable = positions(equation).filter(at => not dropped.has(at))
 
@@ -60,7 +60,7 @@ fn forced_switches(edit system: System, order: [Size], substance_count: Size) ->
   var stays = List.filled(substance_count, false)
   for at in order {
     stays[at] = true
-    if system.seek_positive(stays) is :blocked(_) { stays[at] = false }
+    if system.seek_positive(stays) is :blocked(_, _) { stays[at] = false }
   }
 
   order.filter(at => not stays[at]).sorted()

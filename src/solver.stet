@@ -1,9 +1,11 @@
 // Decides what the key should say about an equation.
+import ./audit
 import ./conservation
 import ./elimination { System }
 import ./equations { Equation }
 import ./examples
 import ./fractions
+import ./meaning
 import ./recount { Balance, Rejection }
 import ./repairs { Repair }
 
@@ -22,8 +24,14 @@ pub fn solve(equation: Equation) -> Verdict {
     every balance in balances { identical(balance.equation, equation) }
   }
 
+  claim if succeeds and result is :impossible(_) { meaning.has_no_answer(equation) }
+
   var system = conservation.system_for(equation)
-  if system.seek_positive(List.filled(equation.substances.size, true)) is :blocked(_) {
+  if system.seek_positive(List.filled(equation.substances.size, true)) is :blocked(_, trace) {
+    if not audit.shows_no_answer(equation, conservation.derivation(equation, trace)) {
+      fail Rejection.wrong
+    }
+
     return :impossible(repairs.for_equation(equation))
   }
 

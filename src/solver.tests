@@ -53,3 +53,8 @@ test "a mistake in the arithmetic is caught by the recount" {
   Fractions.greatest_common_divisor.answer_next(Fraction { text: "1/4" })
   expect verdict("H2 + O2 -> H2O") fails :wrong
 }
+
+test "a mistake in the arithmetic can't make an equation impossible" {
+  Fractions.divide.answer_next(["1", "1", "1", "0"].map(text => Fraction { text }))
+  expect verdict("H2 -> H") fails :wrong
+}
