@@ -1,9 +1,16 @@
 // Checks the solver's evidence for what it says about all of an equation's balances. Like the
 // recount, this works from the formulas and trusts nothing that Go returned. A check that returns
 // false only means that the evidence is no good.
-import ./equations { Equation }
+part audit_proofs
+
+import big { Integer }
+import ./equations { Equation, Quantity, Side, Substance }
 import ./laws { Derivation }
-import ./meaning { Mixture, has_no_answer, is_answer }
+import ./meaning {
+  Factor, Mixture, divides_all, fixes_the_rest, has_no_answer, is_answer, is_balanced, is_multiple,
+  is_only_answer, is_proper, is_zero_at, true_total,
+}
+import ./recount { Balance }
 
 // Positive coefficients can't obey a law whose factors are positive or 0, unless they're all 0.
 pub fn shows_no_answer(equation: Equation, derivation: Derivation) -> Bool {
@@ -20,4 +27,82 @@ pub fn shows_no_answer(equation: Equation, derivation: Derivation) -> Bool {
   }
 
   factors.any(factor => not factor.is_zero())
+}
+
+// The substances whose coefficients can be chosen, and a law that ties each of the others to them.
+pub data Ties { is_free: List<Bool>, derivations: List<Derivation> }
+
+pub fn shows_only_answer(balance: Balance, ties: Ties) -> Bool {
+  claim if result { is_only_answer(balance.equation, balance.coefficients) }
+
+  free = ties.is_free.find(true) else return false
+  if ties.is_free.find_last_where(is_free => is_free) != free { return false }
+  if not ties_the_rest(balance.equation, ties) { return false }
+  prove every mixture: Mixture {
+    if is_answer(balance.equation, mixture.amounts) {
+      is_multiple(mixture.amounts, balance.coefficients)
+    }
+  } by {
+    one_free_is_proportional(
+      balance.equation, ties.is_free, free, mixture.amounts, balance.coefficients,
+    )
+    proportional_is_multiple(mixture.amounts, balance.coefficients, free)
+  }
+
+  true
+}
+
+fn ties_the_rest(equation: Equation, ties: Ties) -> Bool {
+  claim if result {
+    ties.is_free.size == equation.substances.size and fixes_the_rest(equation, ties.is_free)
+  }
+
+  if ties.is_free.size != equation.substances.size { return false }
+  var is_tied = copy ties.is_free
+  for derivation in ties.derivations {
+    invariant is_tied.size == ties.is_free.size
+    invariant every mixture: Mixture {
+      if is_balanced(equation, mixture.amounts) and is_zero_at(mixture.amounts, ties.is_free) {
+        is_zero_at(mixture.amounts, is_tied)
+      }
+    }
+
+    factors = laws.derive(equation, derivation)
+    at = lone_unknown(factors, is_tied) else return false
+    prove every mixture: Mixture {
+      if is_balanced(equation, mixture.amounts) and is_zero_at(mixture.amounts, is_tied) {
+        mixture.amounts[at] == 0
+      }
+    } by {
+      laws.lone_term(factors, mixture.amounts, at)
+    }
+
+    is_tied[at] = true
+  }
+
+  not is_tied.has(false)
+}
+
+// Finds the one substance that has a factor and isn't tied yet, unless there are several or none.
+fn lone_unknown(factors: [Integer], is_tied: [Bool]) -> Size? {
+  require factors.size == is_tied.size
+  claim if result is some(lone) {
+    lone < factors.size
+      and factors[lone].value() != 0
+      and every at, factor in factors { at == lone or factor.value() == 0 or is_tied[at] }
+  }
+
+  var lone: Size? = none
+  for at, factor in factors {
+    invariant if lone is some(found) { found < at and factors[found].value() != 0 }
+    invariant every done in 0..at {
+      lone == some(done) or factors[done].value() == 0 or is_tied[done]
+    }
+
+    if factor.is_zero() or is_tied[at] { continue }
+    if lone is not none { return none }
+    lone = at
+  }
+
+  lone
 }

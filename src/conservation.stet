@@ -1,4 +1,5 @@
 // Turns the laws of conservation into linear equations.
+import ./audit { Ties }
 import ./elimination { System, Trace }
 import ./equations { Equation }
 import ./fractions
@@ -24,4 +25,11 @@ pub fn derivation(equation: Equation, trace: Trace) -> Derivation {
   }
 
   weights
+}
+
+pub fn ties(equation: Equation, system: System) -> Ties {
+  Ties {
+    is_free: system.free_columns(),
+    derivations: system.traces().map(trace => derivation(equation, trace)),
+  }
 }

@@ -66,6 +66,16 @@ pub fn System.without_traces(self) -> System {
 // How many independent solutions there are, which is the number of free columns.
 pub fn System.freedom(self) -> Int { @column_count - @rows.size }
 
+// Says for each column whether it's free.
+pub fn System.free_columns(self) -> List<Bool> {
+  var is_free = List.filled(@column_count, true)
+  for row in @rows { is_free[row.pivot] = false }
+
+  is_free
+}
+
+pub fn System.traces(self) -> List<Trace> { @rows.map(row => copy row.entries[@column_count..]) }
+
 pub fn System.is_always_zero(self, column: Size) -> Bool {
   @rows.any(
     row => row.pivot == column

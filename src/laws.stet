@@ -129,3 +129,13 @@ pub proof fn no_term_exceeds(factors: [Integer], amounts: [Int]) {
 
   if not factors.is_empty() { no_term_exceeds(factors[..factors.size - 1], amounts) }
 }
+
+// If only one term of a law's sum can be other than 0, then it's the sum.
+pub proof fn lone_term(factors: [Integer], amounts: [Int], lone: Int) {
+  require factors.size <= amounts.size
+  require every at, factor in factors { at == lone or factor.value() == 0 or amounts[at] == 0 }
+  claim weighted(factors, amounts)
+    == if 0 <= lone < factors.size { factors[lone].value() * amounts[lone] } else { 0 }
+
+  if not factors.is_empty() { lone_term(factors[..factors.size - 1], amounts, lone) }
+}

@@ -36,6 +36,19 @@ pub spec fn is_balanced(equation: Equation, coefficients: [Int]) -> Bool {
   }
 }
 
+// Each substance has a positive coefficient, and they have no common factor.
+pub spec fn is_proper(equation: Equation, coefficients: [Int]) -> Bool {
+  coefficients.size == equation.substances.size
+    and every coefficient in coefficients { coefficient > 0 }
+    and every factor: Int {
+      if factor > 1 { not divides_all(factor, coefficients) }
+    }
+}
+
+pub spec fn divides_all(factor: Int, numbers: [Int]) -> Bool {
+  factor > 0 and every number in numbers { number % factor == 0 }
+}
+
 // Whether a student who wrote these coefficients would be right, if not in lowest terms.
 pub spec fn is_answer(equation: Equation, coefficients: [Int]) -> Bool {
   is_balanced(equation, coefficients) and every coefficient in coefficients { coefficient > 0 }
@@ -43,4 +56,34 @@ pub spec fn is_answer(equation: Equation, coefficients: [Int]) -> Bool {
 
 pub spec fn has_no_answer(equation: Equation) -> Bool {
   every mixture: Mixture { not is_answer(equation, mixture.amounts) }
+}
+
+pub spec data Factor { value: Int }
+
+pub spec fn is_multiple(amounts: [Int], coefficients: [Int]) -> Bool {
+  any factor: Factor {
+    amounts == coefficients.map(coefficient => factor.value * coefficient)
+  }
+}
+
+// Every answer is a whole multiple of this one, which is therefore also the smallest.
+pub spec fn is_only_answer(equation: Equation, coefficients: [Int]) -> Bool {
+  is_answer(equation, coefficients) and every mixture: Mixture {
+    if is_answer(equation, mixture.amounts) { is_multiple(mixture.amounts, coefficients) }
+  }
+}
+
+// A balance that uses none of the free substances uses nothing at all. So two balances that agree
+// on the free ones are the same.
+pub spec fn fixes_the_rest(equation: Equation, is_free: [Bool]) -> Bool {
+  every mixture: Mixture {
+    if is_balanced(equation, mixture.amounts) and is_zero_at(mixture.amounts, is_free) {
+      every amount in mixture.amounts { amount == 0 }
+    }
+  }
+}
+
+pub spec fn is_zero_at(amounts: [Int], is_marked: [Bool]) -> Bool {
+  amounts.size == is_marked.size
+    and every at, amount in amounts { amount == 0 or not is_marked[at] }
 }

@@ -1,7 +1,7 @@
 // Counts every atom and charge under proposed coefficients. It works from the formulas, and shares
 // no arithmetic with the code that finds the coefficients. A Balance can only be made here.
 import ./equations { Equation, Quantity, Side, Substance }
-import ./meaning { is_balanced, true_total }
+import ./meaning { divides_all, is_balanced, is_proper, true_total }
 
 // One line of a tally.
 pub data Total { quantity: Quantity, left: Int, right: Int }
@@ -17,19 +17,6 @@ pub type Balance {
   claim is_complete_tally(@tally, @equation)
 
 pub type Rejection = too_large | wrong
-
-// Each substance has a positive coefficient, and they have no common factor.
-spec fn is_proper(equation: Equation, coefficients: [Int]) -> Bool {
-  coefficients.size == equation.substances.size
-    and every coefficient in coefficients { coefficient > 0 }
-    and every factor: Int {
-      if factor > 1 { not divides_all(factor, coefficients) }
-    }
-}
-
-spec fn divides_all(factor: Int, numbers: [Int]) -> Bool {
-  factor > 0 and every number in numbers { number % factor == 0 }
-}
 
 spec fn is_true_tally(tally: [Total], equation: Equation, coefficients: [Int]) -> Bool {
   every total in tally {

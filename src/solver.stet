@@ -19,7 +19,10 @@ pub type Verdict =
 
 // Fails with a recount.Rejection if the answer can't be checked, or turns out to be wrong.
 pub fn solve(equation: Equation) -> Verdict {
-  claim if succeeds and result is :single(balance) { identical(balance.equation, equation) }
+  claim if succeeds and result is :single(balance) {
+    identical(balance.equation, equation) and meaning.is_only_answer(equation, balance.coefficients)
+  }
+
   claim if succeeds and result is :several(_, balances) {
     every balance in balances { identical(balance.equation, equation) }
   }
@@ -43,7 +46,12 @@ pub fn solve(equation: Equation) -> Verdict {
 
   coefficients =
     fractions.smallest_whole_numbers(system.solution([1])) else fail Rejection.too_large
-  :single(Balance.checked(equation, coefficients))
+  balance = Balance.checked(equation, coefficients)
+  if not audit.shows_only_answer(balance, conservation.ties(equation, system)) {
+    fail Rejection.wrong
+  }
+
+  :single(balance)
 }
 
 fn checked_examples(equation: Equation, system: System) -> List<Balance> {

@@ -58,3 +58,10 @@ test "a mistake in the arithmetic can't make an equation impossible" {
   Fractions.divide.answer_next(["1", "1", "1", "0"].map(text => Fraction { text }))
   expect verdict("H2 -> H") fails :wrong
 }
+
+test "a mistake in the arithmetic can't hide other answers" {
+  // Hydrogen's row should vanish under carbon's. Instead it comes to say that CH4 equals C2H8.
+  row = ["0", "1", "-1", "-4", "1", "0"].map(text => Fraction { text })
+  Fractions.subtract_multiple.answer_next(row)
+  expect verdict("C3H12 -> CH4 + C2H8") fails :wrong
+}

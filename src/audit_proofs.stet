@@ -1,0 +1,115 @@
+// The linear algebra behind the audit's claims.
+part of audit
+
+// Returns `a * xs + b * ys`.
+spec fn combined(a: Int, xs: [Int], b: Int, ys: [Int]) -> List<Int> {
+  claim result.size == xs.size
+  claim every at, x in xs { result[at] == a * x + b * (ys.get(at) else 0) }
+
+  range_list(0, xs.size).map(at => a * (xs.get(at) else 0) + b * (ys.get(at) else 0))
+}
+
+proof fn totals_combine(
+  substances: [Substance],
+  a: Int,
+  xs: [Int],
+  b: Int,
+  ys: [Int],
+  side: Side,
+  quantity: Quantity,
+) {
+  require substances.size <= xs.size, xs.size == ys.size
+  claim true_total(substances, combined(a, xs, b, ys), side, quantity)
+    == a * true_total(substances, xs, side, quantity)
+      + b * true_total(substances, ys, side, quantity)
+
+  if not substances.is_empty() {
+    totals_combine(substances[..substances.size - 1], a, xs, b, ys, side, quantity)
+  }
+}
+
+proof fn balances_combine(equation: Equation, a: Int, xs: [Int], b: Int, ys: [Int]) {
+  require is_balanced(equation, xs), is_balanced(equation, ys)
+  claim is_balanced(equation, combined(a, xs, b, ys))
+
+  spec sum = combined(a, xs, b, ys)
+  prove every quantity: Quantity {
+    true_total(equation.substances, sum, :left, quantity)
+      == true_total(equation.substances, sum, :right, quantity)
+  } by {
+    totals_combine(equation.substances, a, xs, b, ys, :left, quantity)
+    totals_combine(equation.substances, a, xs, b, ys, :right, quantity)
+  }
+}
+
+// The two lists are in the same proportions, as measured against their items at `base`.
+spec fn is_proportional(xs: [Int], ys: [Int], base: Int) -> Bool {
+  xs.size == ys.size
+    and 0 <= base < xs.size
+    and every at, x in xs { x * ys[base] == xs[base] * ys[at] }
+}
+
+// Scaled to agree on the one free substance, two balances differ by one that doesn't use it.
+proof fn one_free_is_proportional(
+  equation: Equation,
+  is_free: [Bool],
+  free: Int,
+  xs: [Int],
+  ys: [Int],
+) {
+  require is_balanced(equation, xs), is_balanced(equation, ys), fixes_the_rest(equation, is_free)
+  require is_free.size == xs.size,
+    0 <= free < xs.size,
+    every at, each in is_free { at == free or not each }
+  claim is_proportional(xs, ys, free)
+
+  balances_combine(equation, ys[free], xs, -xs[free], ys)
+  spec difference = Mixture { amounts: combined(ys[free], xs, -xs[free], ys) }
+  prove is_zero_at(difference.amounts, is_free)
+  prove every amount in difference.amounts { amount == 0 }
+  prove every at, x in xs { x * ys[free] == xs[free] * ys[at] } by {
+    prove difference.amounts[at] == 0
+  }
+}
+
+spec fn is_lowest(coefficients: [Int]) -> Bool {
+  every coefficient in coefficients { 0 < coefficient <= Int.max_value() } and every factor: Int {
+    if factor > 1 { not divides_all(factor, coefficients) }
+  }
+}
+
+proof fn proportional_is_multiple(xs: [Int], lowest: [Int], base: Int) {
+  require is_proportional(xs, lowest, base), is_lowest(lowest), xs[base] > 0
+  claim is_multiple(xs, lowest)
+
+  spec factor = Factor { value: xs[base] / lowest[base] }
+  spec remainder = combined(1, xs, -factor.value, lowest)
+  prove is_proportional(remainder, lowest, base)
+  nothing_smaller(remainder, lowest, base)
+  prove every at, x in xs { x == factor.value * lowest[at] } by {
+    prove remainder[at] * lowest[base] == 0
+  }
+
+  prove xs == lowest.map(coefficient => factor.value * coefficient)
+}
+
+// This is Euclid's algorithm. A smaller list in the same proportions would either divide `lowest`,
+// giving it a common factor, or leave a remainder that's smaller still.
+proof fn nothing_smaller(xs: [Int], lowest: [Int], base: Int) {
+  require is_proportional(xs, lowest, base), is_lowest(lowest), 0 <= xs[base] < lowest[base]
+  decreases xs[base]
+  claim xs[base] == 0
+
+  if xs[base] > 0 {
+    spec times = lowest[base] / xs[base]
+    spec remainder = combined(1, lowest, -times, xs)
+    prove is_proportional(remainder, lowest, base)
+    nothing_smaller(remainder, lowest, base)
+    prove every at, x in xs { lowest[at] == times * x } by {
+      prove remainder[at] * lowest[base] == 0
+    }
+
+    prove times > 1
+    prove divides_all(times, lowest)
+  }
+}
