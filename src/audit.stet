@@ -4,17 +4,18 @@
 part audit_proofs
 
 import big { Integer }
+import ./blends { Blend, mixture_of }
 import ./equations { Equation, Quantity, Side, Substance }
 import ./laws { Derivation }
 import ./meaning {
-  Factor, Mixture, divides_all, fixes_the_rest, has_no_answer, is_answer, is_balanced, is_multiple,
-  is_only_answer, is_proper, is_zero_at, true_total,
+  Factor, Mixture, divides_all, fixes_the_rest, is_answer, is_balanced, is_multiple, is_zero_at,
+  true_total, uses_alone, varies_alone,
 }
 import ./recount { Balance }
 
 // Positive coefficients can't obey a law whose factors are positive or 0, unless they're all 0.
 pub fn shows_no_answer(equation: Equation, derivation: Derivation) -> Bool {
-  claim if result { has_no_answer(equation) }
+  claim if result { meaning.has_no_answer(equation) }
 
   factors = laws.derive(equation, derivation)
   if factors.any(factor => factor.sign() < 0) { return false }
@@ -33,7 +34,9 @@ pub fn shows_no_answer(equation: Equation, derivation: Derivation) -> Bool {
 pub data Ties { is_free: List<Bool>, derivations: List<Derivation> }
 
 pub fn shows_only_answer(balance: Balance, ties: Ties) -> Bool {
-  claim if result { is_only_answer(balance.equation, balance.coefficients) }
+  claim if result {
+    meaning.is_only_answer(balance.equation, balance.coefficients)
+  }
 
   free = ties.is_free.find(true) else return false
   if ties.is_free.find_last_where(is_free => is_free) != free { return false }
@@ -50,6 +53,67 @@ pub fn shows_only_answer(balance: Balance, ties: Ties) -> Bool {
   }
 
   true
+}
+
+// `basis` has a balance for each free substance, in order, and `answer` is any positive balance.
+pub fn shows_several(
+  equation: Equation,
+  count: Int,
+  ties: Ties,
+  basis: [Blend],
+  answer: Blend,
+) -> Bool {
+  claim if result {
+    count >= 2 and meaning.has_independent_balances(equation, count)
+  }
+
+  claim if result { meaning.has_different_answers(equation) }
+
+  if count < 2 or ties.is_free.count(is_free => is_free) != count { return false }
+  if not ties_the_rest(equation, ties) or not each_varies_alone(equation, ties.is_free, basis) {
+    return false
+  }
+
+  if not is_positive_balance(equation, answer) { return false }
+  proof two_free_differ(equation, ties.is_free, mixture_of(answer, equation))
+
+  true
+}
+
+fn each_varies_alone(equation: Equation, is_free: [Bool], basis: [Blend]) -> Bool {
+  require is_free.size == equation.substances.size
+  claim if result {
+    every at in 0..is_free.size {
+      if is_free[at] { varies_alone(equation, is_free, at) }
+    }
+  }
+
+  if not blends.all_balance(equation, basis) { return false }
+  var next = 0
+  for alone in 0..is_free.size {
+    invariant every at in 0..alone {
+      if is_free[at] { varies_alone(equation, is_free, at) }
+    }
+
+    if not is_free[alone] { continue }
+    blend = basis.get(next) else return false
+    if blends.sign_in(blend, alone) == 0 { return false }
+    if blend.any((at, _) => at != alone and is_free.get(at) == true) { return false }
+    prove uses_alone(mixture_of(blend, equation).amounts, is_free, alone)
+    next += 1
+  }
+
+  true
+}
+
+fn is_positive_balance(equation: Equation, blend: Blend) -> Bool {
+  claim if result { is_answer(equation, mixture_of(blend, equation).amounts) }
+
+  for at in 0..equation.substances.size {
+    if blends.sign_in(blend, at) <= 0 { return false }
+  }
+
+  blends.all_balance(equation, [blend])
 }
 
 fn ties_the_rest(equation: Equation, ties: Ties) -> Bool {

@@ -1,4 +1,5 @@
 import big { Integer }
+import ./blends { blend }
 import ./laws { Weight }
 
 // Reads weights such as "H:1 O:-2".
@@ -35,4 +36,27 @@ test "an answer is the only one if every other substance is tied to one" {
     carbon,
     ties([false, false, false, true], ["C:1", "O:1", "C:1 O:-1"]),
   )
+}
+
+fn counts_carbon(count: Int, evidence: Ties, basis: [Str], answer: Str) -> Bool {
+  carbon = equations.parse("C + O2 -> CO + CO2")
+  shows_several(carbon, count, evidence, basis.map(text => blend(text)), blend(answer))
+}
+
+test "a count needs that many independent balances, no room for more, and an answer" {
+  two = ties([false, false, true, true], ["C:1", "O:1"])
+  expect counts_carbon(2, two, ["2 1 2", "1 1 _ 1"], "3 2 2 1")
+  expect not counts_carbon(each(1, 3), two, ["2 1 2", "1 1 _ 1"], "3 2 2 1")
+  expect not counts_carbon(2, two, ["2 1 2"], "3 2 2 1")
+  expect not counts_carbon(2, two, ["2 1 2", "1 1 _ 1"], each("2 1 2", "1 1 1 1"))
+  expect not counts_carbon(2, ties(two.is_free, ["C:1"]), ["2 1 2", "1 1 _ 1"], "3 2 2 1")
+}
+
+test "a balance can't be counted twice, and a mixture that doesn't balance can't be counted" {
+  two = ties([false, false, true, true], ["C:1", "O:1"])
+  expect not counts_carbon(2, two, ["3 2 2 1", "3 2 2 1"], "3 2 2 1")
+  expect not counts_carbon(2, two, ["2 1 2", each("2 1 2", "0 0 _ 0")], "3 2 2 1")
+
+  three = ties([false, true, true, true], ["C:1"])
+  expect not counts_carbon(3, three, ["0 1", "1 _ 1", "1 _ _ 1"], "3 2 2 1")
 }

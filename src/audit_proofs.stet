@@ -113,3 +113,57 @@ proof fn nothing_smaller(xs: [Int], lowest: [Int], base: Int) {
     prove divides_all(times, lowest)
   }
 }
+
+// Adding any balance to a large enough multiple of an answer gives another answer. One that uses
+// only one of two free substances changes the proportion between them.
+proof fn two_free_differ(equation: Equation, is_free: [Bool], answer: Mixture) {
+  require is_answer(equation, answer.amounts), is_free.size == equation.substances.size
+  require is_free.count_of(true) >= 2
+  require every at in 0..is_free.size {
+    if is_free[at] { varies_alone(equation, is_free, at) }
+  }
+
+  claim meaning.has_different_answers(equation)
+
+  spec first = is_free.find_where(each => each) else 0
+  spec second = is_free.find_last_where(each => each) else 0
+  prove first < second and is_free[first] and is_free[second]
+  prove varies_alone(equation, is_free, first)
+  prove every change: Mixture {
+    if is_balanced(equation, change.amounts) and uses_alone(change.amounts, is_free, first) {
+      meaning.has_different_answers(equation)
+    }
+  } by {
+    changed_answer_differs(equation, answer, change.amounts, first, second)
+  }
+}
+
+proof fn changed_answer_differs(
+  equation: Equation,
+  answer: Mixture,
+  change: [Int],
+  used: Int,
+  unused: Int,
+) {
+  require is_answer(equation, answer.amounts), is_balanced(equation, change)
+  require 0 <= used < change.size, 0 <= unused < change.size, change[used] != 0, change[unused] == 0
+  claim meaning.has_different_answers(equation)
+
+  spec times = outweighing(change)
+  spec other = Mixture { amounts: combined(times, answer.amounts, 1, change) }
+  balances_combine(equation, times, answer.amounts, 1, change)
+  prove every at, amount in other.amounts { amount > 0 } by {
+    prove times * answer.amounts[at] >= times
+  }
+
+  prove is_answer(equation, other.amounts)
+  prove answer.amounts[used] * other.amounts[unused] != answer.amounts[unused] * other.amounts[used]
+  prove meaning.differ_in_proportion(answer.amounts, other.amounts)
+}
+
+spec fn outweighing(amounts: [Int]) -> Int {
+  claim result > 0 and every amount in amounts { result + amount > 0 }
+
+  last = amounts.last() else return 1
+  max(outweighing(amounts[..amounts.size - 1]), 1 - last)
+}

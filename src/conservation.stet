@@ -1,8 +1,9 @@
 // Turns the laws of conservation into linear equations.
 import ./audit { Ties }
+import ./blends { Blend }
 import ./elimination { System, Trace }
 import ./equations { Equation }
-import ./fractions
+import ./fractions { Fraction }
 import ./laws { Derivation, Weight }
 
 // Returns a system with a column for each substance, whose solutions are the coefficients that
@@ -32,4 +33,29 @@ pub fn ties(equation: Equation, system: System) -> Ties {
     is_free: system.free_columns(),
     derivations: system.traces().map(trace => derivation(equation, trace)),
   }
+}
+
+// Returns a balance for each free substance, which uses no other free one.
+pub fn basis(system: System) -> List<Blend> {
+  var balances = List<Blend>()
+  for column, is_free in system.free_columns() {
+    if not is_free { continue }
+    values = system.basic_solution(column)
+    balances.push(blend(values.map(((at, _)) => at), values.map(((_, value)) => value)))
+  }
+
+  balances
+}
+
+// Returns the balance that `seek_positive` found. `positions` has each column's place in the
+// equation.
+pub fn found_balance(system: System, positions: [Size]) -> Blend {
+  blend(positions, system.solution(List.filled(system.freedom(), 1)))
+}
+
+fn blend(positions: [Size], values: [Fraction]) -> Blend {
+  var amounts: Blend = Map()
+  for at, amount in fractions.without_denominators(values) { amounts[positions[at]] = amount }
+
+  amounts
 }

@@ -104,6 +104,14 @@ pub fn System.solution(self, free_values: [Int]) -> List<Fraction> {
   solution
 }
 
+// Returns the solution in which this free column is -1 and the other free ones are 0, without those
+// others. It takes no arithmetic, so it's quick even if there are thousands.
+pub fn System.basic_solution(self, free_column: Size) -> List<(Size, Fraction)> {
+  var values = @rows.map(row => (row.pivot, row.entries[free_column]))
+  values.push((free_column, Fraction.whole(-1)))
+  values
+}
+
 // Looks for a solution that's positive in all the `wanted` columns, by changing which columns are
 // free. The solutions themselves stay the same.
 //

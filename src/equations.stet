@@ -76,6 +76,8 @@ pub fn Substance.amount(self, quantity: Quantity) -> Int {
   }
 }
 
+pub fn Equation.positions(self) -> List<Size> { List.filled_by(@substances.size, at => Size(at)) }
+
 pub spec fn Equation.involves(self, quantity: Quantity) -> Bool {
   :atoms(symbol) = quantity else return true
   any substance in @substances { substance.formula.atoms.has(symbol) }

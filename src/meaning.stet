@@ -87,3 +87,46 @@ pub spec fn is_zero_at(amounts: [Int], is_marked: [Bool]) -> Bool {
   amounts.size == is_marked.size
     and every at, amount in amounts { amount == 0 or not is_marked[at] }
 }
+
+// That many substances are free: each can be changed without the others, and together they fix the
+// rest.
+pub spec fn has_independent_balances(equation: Equation, count: Int) -> Bool {
+  any is_free: List<Bool> {
+    is_free.size == equation.substances.size
+      and is_free.count_of(true) == count
+      and fixes_the_rest(equation, is_free)
+      and every at in 0..is_free.size {
+        if is_free[at] { varies_alone(equation, is_free, at) }
+      }
+  }
+}
+
+// Some balance uses this substance, and no other free one.
+pub spec fn varies_alone(equation: Equation, is_free: [Bool], alone: Int) -> Bool {
+  any mixture: Mixture {
+    is_balanced(equation, mixture.amounts) and uses_alone(mixture.amounts, is_free, alone)
+  }
+}
+
+pub spec fn uses_alone(amounts: [Int], is_free: [Bool], alone: Int) -> Bool {
+  amounts.size == is_free.size and every at, amount in amounts {
+    if is_free[at] { (amount != 0) == (at == alone) }
+  }
+}
+
+// Two students could both be right, with answers that aren't in the same proportions.
+pub spec fn has_different_answers(equation: Equation) -> Bool {
+  any first: Mixture {
+    any second: Mixture {
+      is_answer(equation, first.amounts)
+        and is_answer(equation, second.amounts)
+        and differ_in_proportion(first.amounts, second.amounts)
+    }
+  }
+}
+
+pub spec fn differ_in_proportion(xs: [Int], ys: [Int]) -> Bool {
+  xs.size == ys.size and any i in 0..xs.size {
+    any j in 0..xs.size { xs[i] * ys[j] != xs[j] * ys[i] }
+  }
+}

@@ -16,7 +16,7 @@ pub fn for_equation(equation: Equation) -> List<Repair> {
 // Drops exactly the substances that are 0 in every solution with no negative coefficient. Returns
 // none if that's all of them.
 fn by_dropping(equation: Equation) -> Repair? {
-  everything = positions(equation)
+  everything = equation.positions()
   var kept = copy everything
   while not kept.is_empty() {
     var system =
@@ -39,8 +39,8 @@ fn by_dropping(equation: Equation) -> Repair? {
 // since each gets to be considered last.
 fn by_switching(equation: Equation) -> List<Repair> {
   var system = conservation.system_for(equation).without_traces()
-  dropped = positions(equation).filter(at => system.is_always_zero(at))
-  movable = positions(equation).filter(at => not dropped.has(at))
+  dropped = equation.positions().filter(at => system.is_always_zero(at))
+  movable = equation.positions().filter(at => not dropped.has(at))
 
   var choices = List<List<Size>>()
   for start in 0..movable.size {
@@ -64,8 +64,4 @@ fn forced_switches(edit system: System, order: [Size], substance_count: Size) ->
   }
 
   order.filter(at => not stays[at]).sorted()
-}
-
-fn positions(equation: Equation) -> List<Size> {
-  List.filled_by(equation.substances.size, at => Size(at))
 }

@@ -1,7 +1,7 @@
 // Decides what the key should say about an equation.
 import ./audit
 import ./conservation
-import ./elimination { System }
+import ./elimination { System, Trace }
 import ./equations { Equation }
 import ./examples
 import ./fractions
@@ -17,32 +17,46 @@ pub type Verdict =
   | several(independent: Int, examples: List<Balance>)
   | impossible(List<Repair>)
 
-// Fails with a recount.Rejection if the answer can't be checked, or turns out to be wrong.
+// Fails with a recount.Rejection if the verdict can't be checked, or turns out to be wrong.
 pub fn solve(equation: Equation) -> Verdict {
-  claim if succeeds and result is :single(balance) {
-    identical(balance.equation, equation) and meaning.is_only_answer(equation, balance.coefficients)
-  }
-
-  claim if succeeds and result is :several(_, balances) {
-    every balance in balances { identical(balance.equation, equation) }
-  }
-
-  claim if succeeds and result is :impossible(_) { meaning.has_no_answer(equation) }
+  claim if succeeds { is_true(result, equation) }
 
   var system = conservation.system_for(equation)
   if system.seek_positive(List.filled(equation.substances.size, true)) is :blocked(_, trace) {
-    if not audit.shows_no_answer(equation, conservation.derivation(equation, trace)) {
-      fail Rejection.wrong
-    }
-
-    return :impossible(repairs.for_equation(equation))
+    return checked_impossible(equation, trace)
   }
 
   // One positive solution is enough for the rest to matter, since any other solution can be added
   // to a large multiple of it.
   if system.freedom() > 1 {
-    return :several(system.freedom(), checked_examples(equation, system))
+    checked_several(equation, system)
+  } else {
+    checked_single(equation, system)
   }
+}
+
+pub spec fn is_true(verdict: Verdict, equation: Equation) -> Bool {
+  match verdict {
+    :single(balance) => identical(balance.equation, equation)
+      and meaning.is_only_answer(equation, balance.coefficients)
+    :several(independent, balances) => independent >= 2
+      and meaning.has_independent_balances(equation, independent)
+      and meaning.has_different_answers(equation)
+      and are_different_examples(balances, equation)
+    :impossible(_) => meaning.has_no_answer(equation)
+  }
+}
+
+// Every Balance is in lowest terms, so different ones aren't multiples of each other.
+pub spec fn are_different_examples(balances: [Balance], equation: Equation) -> Bool {
+  every at, balance in balances {
+    identical(balance.equation, equation)
+      and every earlier in 0..at { balances[earlier].coefficients != balance.coefficients }
+  }
+}
+
+fn checked_single(equation: Equation, system: System) -> Verdict {
+  claim if succeeds { is_true(result, equation) }
 
   coefficients =
     fractions.smallest_whole_numbers(system.solution([1])) else fail Rejection.too_large
@@ -54,17 +68,41 @@ pub fn solve(equation: Equation) -> Verdict {
   :single(balance)
 }
 
-fn checked_examples(equation: Equation, system: System) -> List<Balance> {
-  claim if succeeds {
-    every balance in result { identical(balance.equation, equation) }
+fn checked_several(equation: Equation, system: System) -> Verdict {
+  claim if succeeds { is_true(result, equation) }
+
+  independent = system.freedom()
+  ties = conservation.ties(equation, system)
+  answer = conservation.found_balance(system, equation.positions())
+  if not audit.shows_several(equation, independent, ties, conservation.basis(system), answer) {
+    fail Rejection.wrong
   }
+
+  :several(independent, checked_examples(equation, system))
+}
+
+fn checked_examples(equation: Equation, system: System) -> List<Balance> {
+  claim if succeeds { are_different_examples(result, equation) }
 
   var balances = List<Balance>()
   for coefficients in examples.small_solutions(system) {
+    invariant are_different_examples(balances, equation)
+
+    if balances.any(earlier => earlier.coefficients == coefficients) { fail Rejection.wrong }
     balance = Balance.checked(equation, coefficients) catch :too_large { continue }
     balances.push(balance)
     if balances.size == example_count { break }
   }
 
   balances
+}
+
+fn checked_impossible(equation: Equation, blocker: Trace) -> Verdict {
+  claim if succeeds { is_true(result, equation) }
+
+  if not audit.shows_no_answer(equation, conservation.derivation(equation, blocker)) {
+    fail Rejection.wrong
+  }
+
+  :impossible(repairs.for_equation(equation))
 }

@@ -65,3 +65,9 @@ test "a mistake in the arithmetic can't hide other answers" {
   Fractions.subtract_multiple.answer_next(row)
   expect verdict("C3H12 -> CH4 + C2H8") fails :wrong
 }
+
+test "a mistake in the arithmetic can't add an independent balance" {
+  // Oxygen's row is made to vanish, as if it followed from hydrogen's.
+  Fractions.subtract_multiple.answer_next(List.filled(6, Fraction { text: "0" }))
+  expect verdict("H2O2 -> H2O + O2") fails :wrong
+}
