@@ -170,3 +170,9 @@ fn lone_unknown(factors: [Integer], is_tied: [Bool]) -> Size? {
 
   lone
 }
+
+pub fn shows_hopeless(equation: Equation, ties: Ties) -> Bool {
+  claim if result { meaning.is_hopeless(equation) }
+
+  not ties.is_free.has(true) and ties_the_rest(equation, ties)
+}

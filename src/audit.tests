@@ -1,17 +1,5 @@
-import big { Integer }
 import ./blends { blend }
-import ./laws { Weight }
-
-// Reads weights such as "H:1 O:-2".
-fn weights(text: Str) -> Derivation {
-  text.words().map(word => {
-    (symbol, times) = word.cut(':')
-    Weight {
-      quantity: if symbol == "charge" { :charge } else { :atoms(symbol) },
-      times: Integer.parse_decimal(times else "") else panic("it's a number"),
-    }
-  })
-}
+import ./laws { weights }
 
 test "a law rules out an answer only if it has a positive factor and no negative one" {
   sulfur = equations.parse("SO2 + H2O + O2 -> H2SO3")
@@ -59,4 +47,9 @@ test "a balance can't be counted twice, and a mixture that doesn't balance can't
 
   three = ties([false, true, true, true], ["C:1"])
   expect not counts_carbon(3, three, ["0 1", "1 _ 1", "1 _ _ 1"], "3 2 2 1")
+}
+
+test "an equation is hopeless only if no substance is free" {
+  expect shows_hopeless(equations.parse("H2O -> H2O2"), ties([false, false], ["H:1 O:-1", "H:1"]))
+  expect not shows_hopeless(equations.parse("H2 -> H"), ties([false, each(true, false)], ["H:1"]))
 }

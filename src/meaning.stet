@@ -130,3 +130,43 @@ pub spec fn differ_in_proportion(xs: [Int], ys: [Int]) -> Bool {
     any j in 0..xs.size { xs[i] * ys[j] != xs[j] * ys[i] }
   }
 }
+
+// Not even dropping substances and switching their sides would give a balance.
+pub spec fn is_hopeless(equation: Equation) -> Bool {
+  every mixture: Mixture {
+    if is_balanced(equation, mixture.amounts) {
+      every amount in mixture.amounts { amount == 0 }
+    }
+  }
+}
+
+// With these substances dropped and switched, something is left, and it has an answer.
+pub spec fn change_works(equation: Equation, dropped: [Size], switched: [Size]) -> Bool {
+  every at in dropped { at < equation.substances.size and not switched.has(at) }
+    and every at in switched { at < equation.substances.size }
+    and any mixture: Mixture {
+      is_balanced(equation, mixture.amounts) and follows_change(mixture.amounts, dropped, switched)
+    }
+}
+
+pub spec fn follows_change(amounts: [Int], dropped: [Size], switched: [Size]) -> Bool {
+  any amount in amounts { amount != 0 } and every at, amount in amounts {
+    if dropped.has(at) { amount == 0 } else if switched.has(at) { amount < 0 } else { amount > 0 }
+  }
+}
+
+// No balance can use any of these substances on the side where it was written, short of switching
+// one that the change doesn't.
+pub spec fn change_is_needed(equation: Equation, dropped: [Size], switched: [Size]) -> Bool {
+  every mixture: Mixture {
+    if is_balanced(equation, mixture.amounts) and switches_only(mixture.amounts, switched) {
+      every at, amount in mixture.amounts {
+        if dropped.has(at) or switched.has(at) { amount <= 0 }
+      }
+    }
+  }
+}
+
+pub spec fn switches_only(amounts: [Int], switched: [Size]) -> Bool {
+  every at, amount in amounts { amount >= 0 or switched.has(at) }
+}

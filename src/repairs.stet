@@ -2,31 +2,39 @@
 import ./conservation
 import ./elimination { System }
 import ./equations { Equation }
+import ./laws { Derivation }
+import ./repair_audit { Grounds }
 
 // A change that would let the equation be balanced. Substances are given by their positions in it.
 pub data Repair { dropped: List<Size>, switched: List<Size> = [] }
 
+pub data Proposal { repair: Repair, grounds: Grounds }
+
 // Returns the changes that would each work by themselves, for an equation that can't be balanced.
-pub fn for_equation(equation: Equation) -> List<Repair> {
-  var repairs = List<Repair>()
-  if by_dropping(equation) is some(repair) { repairs.push(repair) }
-  repairs + by_switching(equation)
+pub fn for_equation(equation: Equation) -> List<Proposal> {
+  var proposals = List<Proposal>()
+  if by_dropping(equation) is some(proposal) { proposals.push(proposal) }
+  proposals + by_switching(equation)
 }
 
 // Drops exactly the substances that are 0 in every solution with no negative coefficient. Returns
 // none if that's all of them.
-fn by_dropping(equation: Equation) -> Repair? {
+fn by_dropping(equation: Equation) -> Proposal? {
   everything = equation.positions()
-  var kept = copy everything
+  var kept = copy everything, for_dropping = List<Derivation>()
   while not kept.is_empty() {
-    var system =
-      conservation.system_for(Equation { substances: kept.map(at => equation.substances[at]) })
-    :blocked(columns, _) = system.seek_positive(List.filled(kept.size, true))
-      else return Repair { dropped: everything.filter(at => not kept.has(at)) }
+    remainder = Equation { substances: kept.map(at => equation.substances[at]) }
+    var system = conservation.system_for(remainder)
+    :blocked(columns, trace) = system.seek_positive(List.filled(kept.size, true))
+      else return Proposal {
+        repair: Repair { dropped: everything.filter(at => not kept.has(at)) },
+        grounds: Grounds { balance: conservation.found_balance(system, kept), for_dropping },
+      }
 
     // Positive multiples of these add up to 0, so unless one is negative, they're all 0.
     blocked = columns.map(column => kept[column])
     kept.retain(at => not blocked.has(at))
+    for_dropping.push(conservation.derivation(remainder, trace))
   }
 
   none
@@ -37,8 +45,9 @@ fn by_dropping(equation: Equation) -> Repair? {
 // Finding the very fewest to switch can take exponential time. So this starts from each substance
 // in turn, and keeps the best results. That finds every repair that switches just one substance,
 // since each gets to be considered last.
-fn by_switching(equation: Equation) -> List<Repair> {
-  var system = conservation.system_for(equation).without_traces()
+fn by_switching(equation: Equation) -> List<Proposal> {
+  var traced = conservation.system_for(equation)
+  var system = traced.without_traces()
   dropped = equation.positions().filter(at => system.is_always_zero(at))
   movable = equation.positions().filter(at => not dropped.has(at))
 
@@ -51,7 +60,10 @@ fn by_switching(equation: Equation) -> List<Repair> {
   }
 
   fewest = choices.map(switched => switched.size).min() else return []
-  choices.filter(switched => switched.size == fewest).map(switched => Repair { dropped, switched })
+  choices.filter(switched => switched.size == fewest).map(switched => {
+    repair = Repair { dropped, switched }
+    Proposal { repair, grounds: grounds_for_switching(equation, edit traced, repair) }
+  })
 }
 
 // Leaves each substance in `order` on its side, unless those that were left before it rule that
@@ -64,4 +76,30 @@ fn forced_switches(edit system: System, order: [Size], substance_count: Size) ->
   }
 
   order.filter(at => not stays[at]).sorted()
+}
+
+// Repeats the searches that decided a repair, this time with traces.
+fn grounds_for_switching(equation: Equation, edit system: System, repair: Repair) -> Grounds {
+  stays = equation.positions().map(at => not repair.dropped.has(at) and not repair.switched.has(at))
+  for_dropping = repair.dropped.map(at => law_against(equation, edit system, stays, at))
+  for_switching = repair.switched.map(at => law_against(equation, edit system, stays, at))
+  _ = system.seek_positive(stays)
+  Grounds {
+    balance: conservation.found_balance(system, equation.positions()),
+    for_dropping,
+    for_switching,
+  }
+}
+
+// Returns the law that stops one more substance from staying. If the arithmetic went wrong and
+// there's none, it returns an empty one, which the audit rejects.
+fn law_against(
+  equation: Equation,
+  edit system: System,
+  take stays: List<Bool>,
+  at: Size,
+) -> Derivation {
+  stays[at] = true
+  :blocked(_, trace) = system.seek_positive(stays) else return []
+  conservation.derivation(equation, trace)
 }

@@ -1,4 +1,4 @@
-fn dropped(line: Str) -> List<Size>? { by_dropping(equations.parse(line))?.dropped }
+fn dropped(line: Str) -> List<Size>? { by_dropping(equations.parse(line))?.repair.dropped }
 
 test "only the substances that can't take part are dropped" {
   expect dropped("H2 + O2 + N2 -> H2O") == [2]
@@ -14,7 +14,7 @@ test "dropping everything is no repair" {
 }
 
 fn switched(line: Str) -> List<List<Size>> {
-  by_switching(equations.parse(line)).map(repair => repair.switched)
+  by_switching(equations.parse(line)).map(proposal => proposal.repair.switched)
 }
 
 test "the misplaced substance is switched, and not all of the others" {

@@ -7,7 +7,8 @@ import ./examples
 import ./fractions
 import ./meaning
 import ./recount { Balance, Rejection }
-import ./repairs { Repair }
+import ./repair_audit
+import ./repairs { Proposal, Repair }
 
 pub const example_count = 3
 
@@ -23,7 +24,7 @@ pub fn solve(equation: Equation) -> Verdict {
 
   var system = conservation.system_for(equation)
   if system.seek_positive(List.filled(equation.substances.size, true)) is :blocked(_, trace) {
-    return checked_impossible(equation, trace)
+    return checked_impossible(equation, system, trace)
   }
 
   // One positive solution is enough for the rest to matter, since any other solution can be added
@@ -43,7 +44,9 @@ pub spec fn is_true(verdict: Verdict, equation: Equation) -> Bool {
       and meaning.has_independent_balances(equation, independent)
       and meaning.has_different_answers(equation)
       and are_different_examples(balances, equation)
-    :impossible(_) => meaning.has_no_answer(equation)
+    :impossible(options) => meaning.has_no_answer(equation)
+      and (not options.is_empty() or meaning.is_hopeless(equation))
+      and every repair in options { is_sound(repair, equation) }
   }
 }
 
@@ -53,6 +56,11 @@ pub spec fn are_different_examples(balances: [Balance], equation: Equation) -> B
     identical(balance.equation, equation)
       and every earlier in 0..at { balances[earlier].coefficients != balance.coefficients }
   }
+}
+
+pub spec fn is_sound(repair: Repair, equation: Equation) -> Bool {
+  meaning.change_works(equation, repair.dropped, repair.switched)
+    and meaning.change_is_needed(equation, repair.dropped, repair.switched)
 }
 
 fn checked_single(equation: Equation, system: System) -> Verdict {
@@ -97,12 +105,39 @@ fn checked_examples(equation: Equation, system: System) -> List<Balance> {
   balances
 }
 
-fn checked_impossible(equation: Equation, blocker: Trace) -> Verdict {
+fn checked_impossible(equation: Equation, system: System, blocker: Trace) -> Verdict {
   claim if succeeds { is_true(result, equation) }
 
   if not audit.shows_no_answer(equation, conservation.derivation(equation, blocker)) {
     fail Rejection.wrong
   }
 
-  :impossible(repairs.for_equation(equation))
+  var options = List<Repair>()
+  for proposal in repairs.for_equation(equation) {
+    invariant every repair in options { is_sound(repair, equation) }
+
+    options.push(checked_repair(equation, proposal))
+  }
+
+  if options.is_empty()
+      and not audit.shows_hopeless(equation, conservation.ties(equation, system)) {
+    fail Rejection.wrong
+  }
+
+  :impossible(options)
+}
+
+fn checked_repair(equation: Equation, proposal: Proposal) -> Repair {
+  claim if succeeds { is_sound(result, equation) }
+
+  Repair { dropped, switched } = proposal.repair
+  if not repair_audit.shows_change_works(equation, dropped, switched, proposal.grounds.balance) {
+    fail Rejection.wrong
+  }
+
+  if not repair_audit.shows_change_needed(equation, dropped, switched, proposal.grounds) {
+    fail Rejection.wrong
+  }
+
+  proposal.repair
 }
