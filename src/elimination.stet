@@ -7,12 +7,10 @@ import ./fractions { Fraction, Fractions }
 type Row {
   pivot: Size,
   entries: List<Fraction>,  // One for each column, and then the row's trace.
-  falls_short: Bool,        // Whether the pivot's unknown is below 1 when the free ones are all 1.
-}
 
-fn Row.new(pivot: Size, take entries: List<Fraction>, column_count: Size) -> Row {
-  sum = Fractions.weighted_sum(entries[..column_count], List.filled(column_count, 1))
-  Row { pivot, entries, falls_short: sum.is_positive() }
+  // Whether the pivot's unknown is below 1 when the free ones are all 1. Finding out takes a call
+  // to Go, and most rows are replaced before anyone asks.
+  falls_short: Bool? = none,
 }
 
 // The multiples of the original matrix's rows that add up to a row. With these, a row can be
@@ -47,11 +45,15 @@ fn Row.eliminate_from(self, take entries: List<Fraction>) -> List<Fraction> {
 
 // `entries` must already have 0 in the other rows' pivot columns.
 fn System.add_row(edit self, pivot: Size, entries: [Fraction]) {
-  added = Row(pivot, Fractions.divide(entries, entries[pivot]), @column_count)
+  divisor = entries[pivot]
+  added = Row {
+    pivot,
+    entries: if divisor.is_one() { copy entries } else { Fractions.divide(entries, divisor) },
+  }
+
   for edit row in @rows {
-    if not row.entries[pivot].is_zero() {
-      row = Row(row.pivot, added.eliminate_from(row.entries), @column_count)
-    }
+    if row.entries[pivot].is_zero() { continue }
+    row = Row { pivot: row.pivot, entries: added.eliminate_from(row.entries) }
   }
 
   @rows.push(added)
@@ -143,9 +145,23 @@ pub fn System.seek_positive(edit self, wanted: [Bool]) -> Search {
 pub type Search = found | blocked(columns: List<Size>, trace: Trace)
 
 // Finds the row with the first wanted pivot that falls short.
-fn System.first_short_row(self, wanted: [Bool]) -> Size? {
-  pivot = try @rows
-    .filter_map(row => if row.falls_short and wanted[row.pivot] { row.pivot } else { none })
-    .min()
-  @rows.find_where(row => row.pivot == pivot)
+fn System.first_short_row(edit self, wanted: [Bool]) -> Size? {
+  order = List
+    .filled_by(@rows.size, at => Size(at))
+    .filter(at => wanted[@rows[at].pivot])
+    .sorted_by(at => @rows[at].pivot)
+  for at in order {
+    if @rows[at].is_short(@column_count) { return at }
+  }
+
+  none
+}
+
+fn Row.is_short(edit self, column_count: Size) -> Bool {
+  if @falls_short is some(known) { return known }
+
+  is_short =
+    Fractions.weighted_sum(@entries[..column_count], List.filled(column_count, 1)).is_positive()
+  @falls_short = is_short
+  is_short
 }

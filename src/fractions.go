@@ -2,7 +2,11 @@
 // types and a main function to this package.
 package main
 
-import "math/big"
+import (
+	"math/big"
+	"strconv"
+	"strings"
+)
 
 func Divide(row []Fraction, divisor Fraction) []Fraction {
 	by := parse(divisor)
@@ -27,6 +31,10 @@ func SubtractMultiple(row []Fraction, factor Fraction, other []Fraction) []Fract
 			continue
 		}
 		product := new(big.Rat).Mul(times, parse(other[i]))
+		if item.Text == "0" {
+			result[i] = format(product.Neg(product))
+			continue
+		}
 		result[i] = format(product.Sub(parse(item), product))
 	}
 	return result
@@ -58,6 +66,12 @@ func GreatestCommonDivisor(row []Fraction) Fraction {
 }
 
 func parse(fraction Fraction) *big.Rat {
+	// Most are small whole numbers, which SetString is slow to read.
+	if !strings.Contains(fraction.Text, "/") {
+		if whole, err := strconv.ParseInt(fraction.Text, 10, 64); err == nil {
+			return new(big.Rat).SetInt64(whole)
+		}
+	}
 	value, ok := new(big.Rat).SetString(fraction.Text)
 	if !ok {
 		panic("not a fraction: " + fraction.Text)
@@ -66,5 +80,8 @@ func parse(fraction Fraction) *big.Rat {
 }
 
 func format(value *big.Rat) Fraction {
+	if value.IsInt() && value.Num().IsInt64() {
+		return Fraction{Text: strconv.FormatInt(value.Num().Int64(), 10)}
+	}
 	return Fraction{Text: value.RatString()}
 }

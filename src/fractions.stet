@@ -23,6 +23,8 @@ pub fn Fraction.whole(number: Int) -> Fraction { Fraction { text: "{number}" } }
 
 pub fn Fraction.is_zero(self) -> Bool { @text == "0" }
 
+pub fn Fraction.is_one(self) -> Bool { @text == "1" }
+
 pub fn Fraction.is_negative(self) -> Bool { @text.starts_with("-") }
 
 pub fn Fraction.is_positive(self) -> Bool { not @is_zero() and not @is_negative() }

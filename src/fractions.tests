@@ -16,6 +16,12 @@ test "a fraction can outgrow 64 bits" {
     == fraction("237684487542793012780631851009/3")
 }
 
+test "whole numbers are exact on both sides of 64 bits" {
+  edges = row("9223372036854775807 -9223372036854775808 9223372036854775808 0")
+  expect Fractions.subtract_multiple(edges, fraction("1"), row("-1 1 1 -9223372036854775808"))
+    == row("9223372036854775808 -9223372036854775809 9223372036854775807 9223372036854775808")
+}
+
 test "a fraction's sign is read from its text" {
   signs = row("-1/2 0 10").map(item => (item.is_negative(), item.is_zero(), item.is_positive()))
   expect signs == [(true, false, false), (false, true, false), (false, false, true)]
