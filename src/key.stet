@@ -1,7 +1,7 @@
 // Lays out the answer key, with a numbered entry for each equation on the worksheet.
 import printf
-import unicode
 import ./equations { Equation, Quantity, Side, Substance }
+import ./layout { with_tally }
 import ./recount { Balance, Rejection }
 import ./repairs { Repair }
 import ./solver { Verdict }
@@ -107,40 +107,6 @@ fn names(substances: [Substance]) -> Text {
   var formulas = substances.map(substance => substance.formula.text)
   last = formulas.pop() else panic("there's a substance to name")
   if formulas.is_empty() { last } else { "{formulas.join(", ")} and {last}" }
-}
-
-fn with_tally(balance: Balance) -> Text {
-  var rows: List<List<Text>> = [["", "left", "right"]]
-  for total in balance.tally {
-    rows.push(match total.quantity {
-      :atoms(symbol) => [symbol, "{total.left}", "{total.right}"]
-      :charge => ["charge", signed(total.left), signed(total.right)]
-    })
-  }
-
-  tally = unicode.format_table(rows, [:left, :right, :right])
-  "{side_text(balance, :left)} -> {side_text(balance, :right)}\n{indented(tally, 2)}"
-}
-
-fn side_text(balance: Balance, side: Side) -> Text {
-  var terms = List<Text>()
-  for at, substance in balance.equation.substances {
-    if substance.side != side { continue }
-    coefficient = balance.coefficients[at]
-    terms.push(
-      if coefficient == 1 {
-        substance.formula.text
-      } else {
-        "{coefficient} {substance.formula.text}"
-      }
-    )
-  }
-
-  terms.join(" + ")
-}
-
-fn signed(charge: Int) -> Text {
-  if charge > 0 { "+{charge}" } else { "{charge}" }
 }
 
 fn indented(text: Str, width: Size) -> Text {
