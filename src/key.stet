@@ -1,4 +1,6 @@
 // Lays out the answer key, with a numbered entry for each equation on the worksheet.
+part key_claims
+
 import printf
 import ./equations { Equation, Quantity, Side, Substance }
 import ./layout { with_tally }
@@ -6,14 +8,25 @@ import ./recount { Balance, Rejection }
 import ./repairs { Repair }
 import ./solver { Verdict }
 
-pub data Key {
-  text: Text = "",
-  equation_count: Int = 0,
-  unanswered_count: Int = 0,  // Equations that didn't get a single answer.
+pub type Key {
+  pub readonly text: Text = "",
+  pub readonly equation_count: Int = 0,
+  pub readonly unanswered_count: Int = 0,  // Equations that didn't get a single answer.
 }
+
+pub fn Key.new() -> Key { Key {} }
 
 // Adds an entry for a line of the worksheet, unless it's blank or a comment.
 pub fn Key.add(edit self, line: Str, line_number: Int) {
+  claim succeeds
+  claim if line.is_blank() or line.trim().starts_with("#") {
+    self == old self
+  } else {
+    any entry_for(asked, _) returned entry {
+      asked == line and is_extended(old self, self, question(line), entry)
+    }
+  }
+
   if line.is_blank() or line.trim().starts_with("#") { return }
 
   entry = entry_for(line, line_number)
@@ -22,13 +35,19 @@ pub fn Key.add(edit self, line: Str, line_number: Int) {
   if not entry.is_answered { @unanswered_count += 1 }
 
   label = "{@equation_count}. "
-  question = printf.replace_control_chars(line.trim().replace("\t", " "))
-  @text.add("{label}{question}\n{indented(entry.text, label.size)}")
+  @text.add("{label}{question(line)}\n{indented(entry.text, label.size)}")
 }
+
+fn question(line: Str) -> Text { printf.replace_control_chars(line.trim().replace("\t", " ")) }
 
 type Entry { text: Text, is_answered: Bool = false }
 
 fn entry_for(line: Str, line_number: Int) -> Entry {
+  claim if equations.parse(line) returns equation { is_truthful(result, equation) }
+  claim if equations.parse(line) fails {
+    not result.is_answered and result.text.starts_with("Not understood: ")
+  }
+
   equation = equations.parse(line) catch e {
     return Entry { text: "Not understood: line {line_number}, column {e.column}: {e.message}." }
   }
@@ -43,6 +62,8 @@ table refusal(rejection: Rejection) -> Str {
 }
 
 fn explanation(equation: Equation, verdict: Verdict) -> Text {
+  claim reports(result, verdict)
+
   match verdict {
     :single(balance) => "Balanced: {with_tally(balance)}"
     :several(independent, examples) => several_answers(independent, examples)
@@ -51,9 +72,18 @@ fn explanation(equation: Equation, verdict: Verdict) -> Text {
 }
 
 fn several_answers(independent: Int, examples: [Balance]) -> Text {
+  claim reports_several(result, independent, examples)
+
   var text = "No single answer: there are {independent} independent balances.\n"
   text.add("Any positive coefficients that balance it are correct.\n")
-  for at, example in examples { text.add("Example {at + 1}: {with_tally(example)}") }
+  spec opening = text
+  shown = examples.map(example => with_tally(example))
+  for at, example in shown {
+    invariant text == opening + numbered_examples(shown[..at])
+
+    text.add("Example {at + 1}: {example}")
+  }
+
   if examples.size < solver.example_count {
     text.add("Examples that were too large to check are left out.\n")
   }
@@ -62,6 +92,8 @@ fn several_answers(independent: Int, examples: [Balance]) -> Text {
 }
 
 fn no_answer(equation: Equation, options: [Repair]) -> Text {
+  claim result.starts_with("Can't be balanced as written.\n")
+
   var text = "Can't be balanced as written.\n"
   for at, repair in options {
     if at > 0 { text.add("Or else ") }
@@ -110,5 +142,7 @@ fn names(substances: [Substance]) -> Text {
 }
 
 fn indented(text: Str, width: Size) -> Text {
+  claim result == with_margin(text, width)
+
   text.lines().map(line => "{" ".repeat(width)}{line}\n").join("")
 }

@@ -11,7 +11,7 @@ data Options { file: cli.File? }
 Options is cli.Cli { file as "FILE" }
 
 fn make_key(file: cli.File?) -> Key {
-  var answers = Key {}, line_number = 0
+  var answers = Key(), line_number = 0
   io.reader_or_stdin(file?.path()).each_line(line => {
     line_number += 1
 
@@ -23,6 +23,10 @@ fn make_key(file: cli.File?) -> Key {
 }
 
 fn main() -> u8 {
+  claim before io.write_stdout(data) {
+    any make_key(_) returned made { data == made.text }
+  }
+
   options = cli.read<Options>("balance") catch e { return cli.report(e) }
   answers = make_key(options.file) catch e { return io.report(2, "balance: {e}") }
   if answers.equation_count == 0 { return io.report(2, "balance: there are no equations") }
