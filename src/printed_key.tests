@@ -1,0 +1,224 @@
+// Runs the real main on large generated equations, and then reads the printed key as a careful
+// teacher would: it counts the formulas again, with the plain reader, and tries the advice.
+import big { Integer }
+import random { Rng }
+import server/scenarios { run_command }
+import ./elements
+import ./main
+import ./plain_reader
+
+data Term { formula: Text, is_left: Bool }
+
+fn typed(terms: [Term]) -> Text {
+  [true, false]
+    .map(
+      is_left => terms.filter(term => term.is_left == is_left).map(term => term.formula).join(" + ")
+    )
+    .join(" -> ")
+}
+
+fn counts(formula: Str) -> Map<Text, Int> {
+  found = plain_reader.counts_in(formula) else panic("it's a formula")
+  Map.of(found.entry_list(), entry => (entry.key, entry.value.to_int() else panic("it's small")))
+}
+
+fn with_charge(body: Str, charge: Int) -> Text {
+  if charge == 0 { body } else { "{body}^{charge.abs()}{if charge > 0 { "+" } else { "-" }}" }
+}
+
+fn random_formula(edit rng: Rng, symbols: [Text]) -> Text {
+  var body = ""
+  for _ in 0..=rng.below(4) {
+    body.add("{symbols[rng.below(symbols.size)]}{1 + rng.below(20)}")
+    if rng.below(5) == 0 { body = "({body}){2 + rng.below(3)}" }
+  }
+
+  if rng.below(6) == 0 { body.add("*{2 + rng.below(11)}H2O") }
+  with_charge(body, [0, 0, 1, -2, 12][rng.below(5)]) + ["", "", "(aq)", " (s)"][rng.below(4)]
+}
+
+// Returns up to 14 different substances that can be balanced. All but two are random, as are their
+// coefficients, and those two make up what each side lacks.
+fn planted_equation(edit rng: Rng) -> List<Term> {
+  var symbols = elements.symbols.keys().filter(symbol => symbol != "Ar" and symbol != "Xe")
+  rng.shuffle(edit symbols)
+  symbols.truncate(1 + rng.below(12))
+
+  var terms = List<Term>(), surplus = Map<Text, Int>()
+  for _ in 0..=rng.below(12) {
+    term = Term { formula: random_formula(edit rng, symbols), is_left: rng.below(2) == 0 }
+    if terms.any(other => other.formula == term.formula) { continue }
+    coefficient = (1 + rng.below(30)) * if term.is_left { 1 } else { -1 }
+    for name, count in counts(term.formula) {
+      surplus.get_or_insert(name, 0) += coefficient * count
+    }
+
+    terms.push(term)
+  }
+
+  charge = surplus.swap_remove("charge") else 0
+  left = surplus.filter_map((symbol, n) => if n < 0 { "{symbol}{-n}" } else { none }).join("")
+  right = surplus.filter_map((symbol, n) => if n > 0 { "{symbol}{n}" } else { none }).join("")
+  terms.push(Term { formula: "Xe{left}(g)", is_left: true })
+  terms.push(Term { formula: with_charge("Xe{right}", charge), is_left: false })
+  terms
+}
+
+// The number of substances, less the rank of their counts. It uses no fractions.
+fn independent_balances(terms: [Term]) -> Int {
+  zero = Integer.from_int(0)
+  names = Set.of(terms.flat_map(term => counts(term.formula).keys())).keys()
+  var rows =
+    terms.map(term => names.map(name => Integer.from_int(counts(term.formula).get(name) else 0)))
+  var dependent = 0, previous = Integer.from_int(1)
+  while rows.pop() is some(row) {
+    at = row.find_where(count => count != zero) else {
+      dependent += 1
+      continue
+    }
+
+    rows = rows.map(other => List.filled_by(row.size, i => {
+      crossed = other[i].mul(row[at]).sub(row[i].mul(other[at]))
+      crossed.div_rem_floor(previous)?.quotient else panic("a pivot isn't 0")
+    }))
+
+    previous = row[at]
+  }
+
+  dependent
+}
+
+// Checks an equation and the tally below it, and returns its coefficients.
+fn recount(terms: [Term], shown: Str) -> List<Int> {
+  lines = shown.lines()
+  sides = lines[0].split_text(" -> ").list()
+  expect sides.size == 2
+
+  var coefficients = List<Int>(), read = List<Term>(), totals = Map<Text, [i128; 2]>()
+  for side, text in sides {
+    for term in text.split_text(" + ") {
+      (first, rest) = term.cut(' ')
+      (coefficient, formula) = if first.to_int() is some(n) { (n, rest else "") } else { (1, term) }
+      for name, count in counts(formula) {
+        totals.get_or_insert(name, [0, 0])[side] += i128(coefficient) * count
+      }
+
+      coefficients.push(coefficient)
+      read.push(Term { formula, is_left: side == 0 })
+    }
+  }
+
+  var common = 0
+  for coefficient in coefficients { common = common.gcd(coefficient) }
+
+  expect typed(read) == typed(terms)
+  expect coefficients.all(coefficient => coefficient > 0) and common == 1
+  expect totals.all((_, total) => total[0] == total[1])
+
+  rows = totals.map((name, total) => {
+    sign = if name == "charge" and total[0] > 0 { "+" } else { "" }
+    "{name} {sign}{total[0]} {sign}{total[1]}"
+  })
+
+  cells = lines[1..].map(line => line.words().list().join(" "))
+  expect cells[0] == "left right" and cells[1..].sorted() == rows.sorted()
+  coefficients
+}
+
+// Checks the entry of an equation that can be balanced.
+fn check_answered(terms: [Term], entry: Str) {
+  count = independent_balances(terms)
+  if count == 1 {
+    expect entry.starts_with("Balanced: ")
+    _ = recount(terms, entry.trim_prefix("Balanced: "))
+    return
+  }
+
+  expect entry.starts_with("No single answer: there are {count} independent balances.\n")
+  (shown, omission) = entry.cut_text("Examples that were too large")
+  examples =
+    shown.split_text("Example ").list()[1..].map(example => recount(terms, example["1: ".size..]))
+  expect Set.of(examples).size == examples.size and (examples.size == 3) == (omission is none)
+}
+
+// Makes the change that a line of advice names.
+fn following(advice: Str, terms: [Term]) -> List<Term> {
+  var changed = copy terms
+  for clause in advice.trim_prefix("Or else ").trim_suffix(".").split_text(", and ") {
+    (names, some(change)) = clause.cut_text(" would have to ") else panic("it names a change")
+    for name in names.replace(" and ", ", ").split_text(", ") {
+      at = changed.find_where(term => term.formula == name) else panic("it names a substance")
+      if change == "drop out" {
+        changed.remove(at)
+      } else {
+        expect change == "switch to the {if changed[at].is_left { "right" } else { "left" }} side"
+        changed[at].is_left = not changed[at].is_left
+      }
+    }
+  }
+
+  changed
+}
+
+// Returns each equation's entry, without its first line or its margin.
+fn entries_for(lines: [Text]) -> List<Text> {
+  entries = run_command("", input: lines.join("\n# A comment\n\n")).stdout
+    .split_text("\n\n")
+    .map(entry => "{entry}")
+  expect entries.size == lines.size
+  List.filled_by(lines.size, at => {
+    label = "{at + 1}. "
+    printed = entries[at].lines()
+    expect printed[0] == "{label}{lines[at]}"
+    printed[1..].map(line => "{line[label.size..]}\n").join("")
+  })
+}
+
+fn with_tool(scene: fn()) { scenarios.run(main.main, autostart: false, scene) }
+
+test "the printed answers are right, whatever bad equations lie between them" (seed: u64)
+    with scenarios {
+  var rng = random.new(seed)
+  planted = List.filled_by(2, _ => planted_equation(edit rng))
+  with_tool(() => {
+    entries = entries_for(planted.flat_map(terms => [
+      "C02 -> C",
+      "H4294967297 -> H4294967296",
+      typed(terms),
+    ]))
+    for at, terms in planted {
+      expect entries[3 * at].starts_with("Not understood: line {9 * at + 1}, ")
+      expect entries[3 * at + 1].starts_with("Refused: the coefficients are too large")
+      check_answered(terms, entries[3 * at + 2])
+    }
+  })
+}
+
+test "a planted mistake is named, and all of the printed advice works" (seed: u64, has_stray: Bool)
+    with scenarios {
+  var rng = random.new(seed)
+  intended = planted_equation(edit rng)
+  var terms = copy intended
+  moved = rng.below(terms.size - 2)
+  terms[moved].is_left = not terms[moved].is_left
+  if has_stray {
+    terms.push(Term { formula: "Ar", is_left: rng.below(2) == 0 })
+  }
+
+  with_tool(() => {
+    entry = entries_for([typed(terms)])[0]
+    if not entry.starts_with("Can't be balanced as written.\n") {
+      expect not has_stray
+      check_answered(terms, entry)
+      return
+    }
+
+    mended = entry.lines()
+      .filter(line => line.contains(" would have to "))
+      .map(line => following(line, terms))
+    expect mended.has(intended) or (has_stray and mended == [terms[..terms.size - 1]])
+    for at, answer in entries_for(mended.map(each => typed(each))) {
+      check_answered(mended[at], answer)
+    }
+  })
+}
