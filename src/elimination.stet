@@ -1,6 +1,7 @@
 // Gauss-Jordan elimination. This module chooses each pivot and row operation, and Go carries it
 // out.
 import ./fractions { Fraction, Fractions }
+import ./recount { Rejection }
 
 // Says that the entries, each times its column's unknown, add up to 0. The entry in the `pivot`
 // column is 1, and every other row has 0 there.
@@ -45,6 +46,9 @@ fn Row.eliminate_from(self, take entries: List<Fraction>) -> List<Fraction> {
 
 // `entries` must already have 0 in the other rows' pivot columns.
 fn System.add_row(edit self, pivot: Size, entries: [Fraction]) {
+  // Only wrong arithmetic can lead here, and that should cost one equation and not the whole key.
+  if @rows.any(row => row.pivot == pivot) { fail Rejection.wrong }
+
   divisor = entries[pivot]
   added = Row {
     pivot,

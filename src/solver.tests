@@ -71,3 +71,68 @@ test "a mistake in the arithmetic can't add an independent balance" {
   Fractions.subtract_multiple.answer_next(List.filled(6, Fraction { text: "0" }))
   expect verdict("H2O2 -> H2O + O2") fails :wrong
 }
+
+// Passes each call on to Go, and adds 1 to just one of all the fractions that come back.
+type SlipperyGo { until_slip: Int }
+
+fn SlipperyGo.passed_on(edit self, value: Fraction) -> Fraction {
+  @until_slip -= 1
+  if @until_slip != -1 { return value }
+  Fractions.weighted_sum([value, Fraction.whole(1)], [1, 1])
+}
+
+SlipperyGo is Fractions {
+  fn divide(edit self, row: [Fraction], divisor: Fraction) -> List<Fraction> {
+    Fractions.divide(row, divisor).map(value => @passed_on(value))
+  }
+
+  fn subtract_multiple(
+    edit self,
+    row: [Fraction],
+    factor: Fraction,
+    other: [Fraction],
+  ) -> List<Fraction> {
+    Fractions.subtract_multiple(row, factor, other).map(value => @passed_on(value))
+  }
+
+  fn weighted_sum(edit self, row: [Fraction], weights: [Int]) -> Fraction {
+    @passed_on(Fractions.weighted_sum(row, weights))
+  }
+
+  forward greatest_common_divisor
+}
+
+// A slip may change which examples or repairs are found, so this leaves the examples out, and the
+// equations below have only one repair that works and is needed.
+fn gist(line: Str) -> Text {
+  match (verdict(line) catch _ { return "refused" }) {
+    :single(balance) => "{balance.coefficients}"
+    :several(independent, _) => "{independent} independent"
+    :impossible(options) => "{options}"
+  }
+}
+
+test "no single slip in the arithmetic gives a wrong verdict" {
+  line = each(
+    "Fe + O2 -> Fe2O3",
+    // With ten independent balances, the search for examples is short enough to slip at every step.
+    "C + H2 -> CH4 + C2H2 + C2H4 + C2H6 + C3H4 + C3H6 + C3H8 + C4H8 + C4H10 + C6H6",
+    "SO2 + H2O + O2 -> H2SO3",
+    "H2O -> H2O2",
+    "H2 + H -> Ar",
+  )
+  right = gist(line)
+  expect right != "refused"
+
+  var refusals = 0, position = 0
+  loop {
+    var go = SlipperyGo { until_slip: position }
+    var given = ""
+    with Fractions = edit go { given = gist(line) }
+    if go.until_slip >= 0 { break }
+    if given == "refused" { refusals += 1 } else { expect given == right }
+    position += 1
+  }
+
+  expect refusals > 0
+}
