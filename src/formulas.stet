@@ -116,7 +116,24 @@ fn read_charge(edit input: Scanner) -> Int {
 
 // Adds `copies` of a group that ends at `input`'s position.
 fn add_atoms(edit atoms: Atoms, group: Atoms, copies: Count, input: Scanner) {
+  claim if succeeds {
+    every symbol: Text {
+      (atoms.get(symbol) else 0)
+        == ((old atoms).get(symbol) else 0) + copies * (group.get(symbol) else 0)
+    }
+  }
+
+  claim fails == any symbol, count in group {
+    ((old atoms).get(symbol) else 0) + copies * count > Int.max_value()
+  }
+
   for symbol, count in group {
+    invariant every other: Text {
+      (atoms.get(other) else 0)
+        == ((old atoms).get(other) else 0)
+          + if _rest.has(other) { 0 } else { copies * (group.get(other) else 0) }
+    }
+
     total = count.checked_mul(copies)?.checked_add(atoms.get(symbol) else 0)
     atoms[symbol] = total else fail input.error("there are too many {symbol} atoms to check")
   }
