@@ -36,3 +36,19 @@ code=0
 "$PROGRAM" too_large > out 2> err || code=$?
 test "$code" = 1
 grep -qF 'Refused: the coefficients are too large to check.' out
+
+# The evidence for a verdict has no limit. Here its numbers have some forty digits.
+huge=$(chain H He Li Be B C N O F Ne Na Mg Al Si P S Cl K Ca Sc Ti)
+{
+  echo "Ar + $huge"
+  echo "Ar + $huge + Ar"
+  echo "$huge + He100Li" | sed 's/He100Li + //'
+  echo "${huge% + Ti}"
+} > sheet
+code=0
+"$PROGRAM" sheet > out 2> err || code=$?
+test "$code" = 1
+grep -qF '   Ar would have to drop out.' out
+grep -qF 'there are 2 independent balances' out
+grep -qF '   He100Li would have to switch to the left side.' out
+grep -qF "Every substance would have to drop out, and switching sides wouldn't help." out
