@@ -120,5 +120,7 @@ fn widths_of(rows: [Row]) -> Widths {
 }
 
 fn Row.line(self, widths: Widths) -> Text {
-  "  {@name.pad_end(widths.name)}  {@left.pad_start(widths.left)}  {@right.pad_start(widths.right)}\n"
+  left = @left.pad_start(widths.left)
+  right = @right.pad_start(widths.right)
+  "  {@name.pad_end(widths.name)}  {left}  {right}\n"
 }
