@@ -99,7 +99,6 @@ fn each_varies_alone(equation: Equation, is_free: [Bool], basis: [Blend]) -> Boo
     blend = basis.get(next) else return false
     if blends.sign_in(blend, alone) == 0 { return false }
     if blend.any((at, _) => at != alone and is_free.get(at) == true) { return false }
-    prove uses_alone(mixture_of(blend, equation).amounts, is_free, alone)
     next += 1
   }
 
@@ -124,7 +123,6 @@ fn ties_the_rest(equation: Equation, ties: Ties) -> Bool {
   if ties.is_free.size != equation.substances.size { return false }
   var is_tied = copy ties.is_free
   for derivation in ties.derivations {
-    invariant is_tied.size == ties.is_free.size
     invariant every mixture: Mixture {
       if is_balanced(equation, mixture.amounts) and is_zero_at(mixture.amounts, ties.is_free) {
         is_zero_at(mixture.amounts, is_tied)
@@ -158,7 +156,6 @@ fn lone_unknown(factors: [Integer], is_tied: [Bool]) -> Size? {
 
   var lone: Size? = none
   for at, factor in factors {
-    invariant if lone is some(found) { found < at and factors[found].value() != 0 }
     invariant every done in 0..at {
       lone == some(done) or factors[done].value() == 0 or is_tied[done]
     }

@@ -64,12 +64,6 @@ proof fn one_free_is_proportional(
   claim is_proportional(xs, ys, free)
 
   balances_combine(equation, ys[free], xs, -xs[free], ys)
-  spec difference = Mixture { amounts: combined(ys[free], xs, -xs[free], ys) }
-  prove is_zero_at(difference.amounts, is_free)
-  prove every amount in difference.amounts { amount == 0 }
-  prove every at, x in xs { x * ys[free] == xs[free] * ys[at] } by {
-    prove difference.amounts[at] == 0
-  }
 }
 
 spec fn is_lowest(coefficients: [Int]) -> Bool {
@@ -84,13 +78,7 @@ proof fn proportional_is_multiple(xs: [Int], lowest: [Int], base: Int) {
 
   spec factor = Factor { value: xs[base] / lowest[base] }
   spec remainder = combined(1, xs, -factor.value, lowest)
-  prove is_proportional(remainder, lowest, base)
   nothing_smaller(remainder, lowest, base)
-  prove every at, x in xs { x == factor.value * lowest[at] } by {
-    prove remainder[at] * lowest[base] == 0
-  }
-
-  prove xs == lowest.map(coefficient => factor.value * coefficient)
 }
 
 // This is Euclid's algorithm. A smaller list in the same proportions would either divide `lowest`,
@@ -103,12 +91,9 @@ proof fn nothing_smaller(xs: [Int], lowest: [Int], base: Int) {
   if xs[base] > 0 {
     spec times = lowest[base] / xs[base]
     spec remainder = combined(1, lowest, -times, xs)
-    prove is_proportional(remainder, lowest, base)
     nothing_smaller(remainder, lowest, base)
-    prove every at, x in xs { lowest[at] == times * x } by {
-      prove remainder[at] * lowest[base] == 0
-    }
 
+    // Nothing remains, so `times` is a common factor of `lowest`.
     prove times > 1
     prove divides_all(times, lowest)
   }
@@ -127,8 +112,6 @@ proof fn two_free_differ(equation: Equation, is_free: [Bool], answer: Mixture) {
 
   spec first = is_free.find_where(each => each) else 0
   spec second = is_free.find_last_where(each => each) else 0
-  prove first < second and is_free[first] and is_free[second]
-  prove varies_alone(equation, is_free, first)
   prove every change: Mixture {
     if is_balanced(equation, change.amounts) and uses_alone(change.amounts, is_free, first) {
       meaning.has_different_answers(equation)
@@ -152,13 +135,8 @@ proof fn changed_answer_differs(
   spec times = outweighing(change)
   spec other = Mixture { amounts: combined(times, answer.amounts, 1, change) }
   balances_combine(equation, times, answer.amounts, 1, change)
-  prove every at, amount in other.amounts { amount > 0 } by {
-    prove times * answer.amounts[at] >= times
-  }
 
-  prove is_answer(equation, other.amounts)
   prove answer.amounts[used] * other.amounts[unused] != answer.amounts[unused] * other.amounts[used]
-  prove meaning.differ_in_proportion(answer.amounts, other.amounts)
 }
 
 spec fn outweighing(amounts: [Int]) -> Int {

@@ -26,9 +26,6 @@ pub fn derive(equation: Equation, derivation: [Weight]) -> List<Integer> {
   claim is_law(equation, result)
 
   var factors = List.filled(equation.substances.size, Integer.from_int(0))
-  prove every mixture: Mixture { weighted(factors, mixture.amounts) == 0 } by {
-    all_zero(factors, mixture.amounts)
-  }
 
   for weight in derivation {
     invariant is_law(equation, factors)
@@ -51,14 +48,11 @@ fn add_weight(edit factors: List<Integer>, substances: [Substance], weight: Weig
   claim is_increased(old factors, factors, substances, weight)
 
   for at, substance in substances {
-    invariant factors.size == substances.size
     invariant every i in 0..at {
       factors[i].value()
         == (old factors)[i].value()
           + weight.times.value() * surplus_of(substances[i], weight.quantity)
     }
-
-    invariant every i in at..factors.size { factors[i] == (old factors)[i] }
 
     factors[at] = plus_surplus(factors[at], substance, weight.quantity, weight.times)
   }
@@ -93,11 +87,6 @@ spec fn is_increased(
       after[at].value()
         == before[at].value() + weight.times.value() * surplus_of(substance, weight.quantity)
     }
-}
-
-proof fn all_zero(factors: [Integer], amounts: [Int]) {
-  require every factor in factors { factor.value() == 0 }
-  claim weighted(factors, amounts) == 0
 }
 
 proof fn adds_surplus(

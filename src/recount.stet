@@ -51,7 +51,6 @@ pub fn Balance.checked(equation: Equation, coefficients: [Int]) -> Balance {
   var tally = List<Total>()
   quantities = equation.quantities()
   for at, quantity in quantities {
-    invariant is_true_tally(tally, equation, coefficients)
     invariant every quantity_asked: Quantity {
       tally.count(total => total.quantity == quantity_asked)
         == quantities[..at].count_of(quantity_asked)

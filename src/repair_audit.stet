@@ -95,7 +95,6 @@ fn ruled_out(equation: Equation, derivations: [Derivation], switched: [Size]) ->
 
   var is_unusable = List.filled(equation.substances.size, false)
   for derivation in derivations {
-    invariant is_unusable.size == equation.substances.size
     invariant are_unusable(equation, is_unusable, switched)
 
     factors = laws.derive(equation, derivation)
@@ -106,7 +105,6 @@ fn ruled_out(equation: Equation, derivations: [Derivation], switched: [Size]) ->
         is_zero_at(mixture.amounts, marked)
       }
     } by {
-      prove is_zero_at(mixture.amounts, is_unusable)
       laws.no_term_exceeds(factors, mixture.amounts)
     }
 

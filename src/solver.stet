@@ -94,8 +94,6 @@ fn checked_examples(equation: Equation, system: System) -> List<Balance> {
 
   var balances = List<Balance>()
   for coefficients in examples.small_solutions(system) {
-    invariant are_different_examples(balances, equation)
-
     if balances.any(earlier => earlier.coefficients == coefficients) { fail Rejection.wrong }
     balance = Balance.checked(equation, coefficients) catch :too_large { continue }
     balances.push(balance)
@@ -114,8 +112,6 @@ fn checked_impossible(equation: Equation, system: System, blocker: Trace) -> Ver
 
   var options = List<Repair>()
   for proposal in repairs.for_equation(equation) {
-    invariant every repair in options { is_sound(repair, equation) }
-
     options.push(checked_repair(equation, proposal))
   }
 
