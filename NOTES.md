@@ -33,4 +33,6 @@
   may exist. Any that's too large to check is left out, and the entry says so.
 - Every way to mend an equation by switching just one substance is listed. If it takes more, the sets
   that are listed work and have no needless member, but a smaller set may exist.
+- A side's charge is added up from left to right, and the equation is refused if that goes beyond 64
+  bits on the way. The numbers behind "No single answer" and "Can't be balanced" may be of any size.
 - An equation that can't be balanced also gets a line for each element that's on only one side.

@@ -37,7 +37,7 @@ Leave the coefficients out. Blank lines, and lines that start with `#`, are skip
 | Balanced | This is the only answer, apart from its multiples. |
 | No single answer | There are several independent balances, as for `C + O2 -> CO + CO2`. It says how many, and shows three small examples. A student may correctly give another. |
 | Can't be balanced as written | It names the substances that would have to drop out or switch sides, as H2O would in `NaOH + HCl + H2O -> NaCl`. |
-| Refused | A coefficient or a total is too large to check: beyond 9,223,372,036,854,775,807. |
+| Refused | A coefficient or a total is too large to check: beyond 9,223,372,036,854,775,807. Or, if it says so, the program caught a fault of its own. |
 | Not understood | It gives the line, the column and the reason. |
 
 The exit code is 0 if every equation has a single answer, 1 if any needs a look, 2 if the input
@@ -47,7 +47,9 @@ can't be read or has no equations, and 3 if the key couldn't be written.
 
 Go's math/big does the arithmetic on fractions (src/fractions.go), in a sandbox. The rest is Stet.
 It reads the formulas, chooses each step of the elimination, and looks for a solution in which every
-coefficient is positive. Then src/recount.stet counts every atom again, from the formulas.
+coefficient is positive. None of that is trusted. src/recount.stet counts every atom again, from the
+formulas, and src/audit.stet and src/repair_audit.stet check the solver's evidence for whatever else
+the key will say. Their arithmetic is Stet's own.
 
 Ten thousand ordinary equations take about three seconds. The slow job is finding what has to switch
 sides in one enormous equation: 30 random substances took a second, 45 took 20 seconds, and 60 took
@@ -55,20 +57,46 @@ more than 100.
 
 ## What's proved, and what's tested
 
-**Checked on every run, by a recount that's proved.** Whatever Go returns, an answer or an example
-only passes the recount if:
+All of this is about the formulas as they were read. Reading them is only tested, apart from the
+step that multiplies out a group and adds it in, which is proved exact up to 64 bits and to fail
+beyond.
 
-- every element, and the charge, has the same total on both sides, for the formulas as they were read
-- each substance has a positive coefficient, and the coefficients have no common factor
+**Checked on every run, by checks that are proved.** Whatever Go returns, an equation is refused
+unless the following is true. src/meaning.stet has the exact definitions.
 
-It's also proved that the numbers in its tally are the true totals, that it's an answer to the
-equation that was read, and that the recount never calls a right answer wrong, though it may find
-one too large.
+| The entry | What's then true, among whole numbers of any size |
+|-|-|
+| Any answer or example | Every element, and the charge, has the same total on both sides. The coefficients are positive, with no common factor. The tally has the true totals, with one line for each element, one for the charge and no other. |
+| Balanced | Every right answer is a whole multiple of this one. |
+| No single answer | There are exactly that many independent balances, and at least two right answers in different proportions. No example is repeated. |
+| Can't be balanced as written | No positive coefficients balance it. |
+| Each change that's found for it | The changed equation can be balanced. No balance can use a substance that the change drops or switches on the side where it was written, short of switching one that the change doesn't. |
+| No change is found | No dropping or switching would help. |
+
+**Proved of the printed key** (src/layout.stet and src/key_claims.stet):
+
+- A line's entry is "Not understood", a refusal, or a checked verdict on the equation that was read
+  from that line.
+- The coefficients, substances, tallies and count of independent balances in it are the checked
+  ones. For "Can't be balanced as written", the proof stops after those words.
+- Adding an entry gives it the next number, and leaves the earlier ones alone. The text that main
+  writes out is that key's.
+
+It's also proved that the recount never calls a right answer wrong, though it may find one too
+large. It isn't proved that the program finishes, or that it never panics.
 
 **Only tested:**
 
-- Reading the formulas, and laying out the key.
-- That an answer is found when there is one, that it's the only one, how many independent balances
-  there are, and which substances have to drop out or switch sides. These rely on Go's arithmetic,
-  and are compared with a separate model on generated equations (src/model.tests).
-- That only numbers beyond 64 bits are refused as too large.
+- That an equation gets a verdict at all. A program that refused everything would satisfy the
+  proofs, so only tests show that the solver's evidence passes the checks, that there are three
+  examples, and that nothing within 64 bits is called too large.
+- Reading formulas. That's compared with a second reader, on generated formulas with hydrates,
+  charges, states and long counts, and on mistyped ones. The symbols are compared with a list by
+  name.
+- The sentences that name a change or a one-sided element, and that every way to mend an equation by
+  switching one substance is listed.
+- That each line of the worksheet reaches the key, and the exit codes.
+
+src/printed_key.tests reads the printed key back for generated equations of up to 15 substances. It
+recounts them, and follows the advice. src/model.tests compares the solver with a separate model on
+small ones.
