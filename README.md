@@ -47,9 +47,9 @@ can't be read or has no equations, and 3 if the key couldn't be written.
 
 Go's math/big does the arithmetic on fractions (src/fractions.go), in a sandbox. The rest is Stet.
 It reads the formulas, chooses each step of the elimination, and looks for a solution in which every
-coefficient is positive. None of that is trusted. src/recount.stet counts every atom again, from the
-formulas, and src/audit.stet and src/repair_audit.stet check the solver's evidence for whatever else
-the key will say. Their arithmetic is Stet's own.
+coefficient is positive. The result isn't trusted. src/recount.stet counts every atom again, from the
+formulas, and src/audit.stet and src/repair_audit.stet check the solver's evidence for its verdict.
+Those three make no calls to Go.
 
 Ten thousand ordinary equations take about three seconds. The slow job is finding what has to switch
 sides in one enormous equation: 30 random substances took a second, 45 took 20 seconds, and 60 took
