@@ -89,6 +89,16 @@ test "an equation that no change can save says so" {
     """
 }
 
+test "an oxidation state or a capital (S) doesn't get a wrong answer" {
+  line = each(
+    "Cu(II)SO4 + KI -> Cu(I)I + I2 + K2SO4",
+    "Fe(III)Cl3 + KI -> Fe(II)Cl2 + I2 + KCl",
+    "S(S) + O2(g) -> SO2(g)",
+    "Br2(I) + KI -> KBr + I2",
+  )
+  expect warning(line).starts_with("Not understood: ")
+}
+
 table Damage | text: Str {
   nothing    | ""
   digit      | "7"
