@@ -232,3 +232,34 @@ test "a mistyped formula is never guessed at" (
   rest = typed[if cuts { at + 1 } else { at }..]
   _ = check_against_plain_reader("{typed[..at].join("")}{slip?.text else ""}{rest.join("")}")
 }
+
+// Chemists put labels in brackets too. A reader may skip one or refuse it, but mustn't count it.
+fn check_adds_no_atoms(bare: Str, labeled: Str) {
+  var input = scan.new(labeled)
+  formula = read_formula(edit input) catch _ { return }
+  if input.is_at_end() { expect formula.atoms == parse(bare).atoms }
+}
+
+test "an oxidation state is never counted as atoms, wherever it stands" (
+  draft: Draft,
+  position: u8,
+) {
+  typed = draft.typed().char_list().map(c => "{c}")
+  places = List
+    .filled_by(typed.size + 1, at => at)
+    .filter(at => at == typed.size or typed[at].bytes[0] is 'A'..='Z' | '(' | '[' | '*' | '^')
+  at = places[Int(position) % places.size]
+  for numeral in "0 I II III IV V VI VII VIII IX -I +II II,III".words() {
+    for label in ["({numeral})", "[{numeral}]", "({numeral.lower_ascii()})"] {
+      check_adds_no_atoms(draft.typed(), "{typed[..at].join("")}{label}{typed[at..].join("")}")
+    }
+  }
+}
+
+test "a state is never counted as atoms, however it's capitalized" (draft: Draft) {
+  bare = Draft { ..draft, state: :unstated }.typed()
+  for state in "s S l L I g G aq Aq aQ AQ".words() {
+    check_adds_no_atoms(bare, "{bare}({state})")
+    check_adds_no_atoms(bare, "{bare} ({state})")
+  }
+}
