@@ -25,6 +25,8 @@
 - Symbols must be among the 118 elements. Isotopes such as D, and placeholders such as R, are refused.
 - A number can't start with 0, so the slip `C02` is refused. So are a dot in a formula, subscript
   characters, and a charge with no caret.
+- A Roman numeral from I to VIII that's alone in brackets is refused, as is `(S)` where a state could
+  stand, since each could be a label or atoms. So 2-iodopropane is `CH3CHICH3`, not `CH3CH(I)CH3`.
 - A substance that's written twice, such as a catalyst on both sides, counts as two. That gives
   several independent balances.
 - Equations are numbered from 1, including those that aren't understood. A coefficient of 1 isn't

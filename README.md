@@ -28,7 +28,8 @@ Give it a file with one equation on each line, or pipe them in:
 | Hydrates | `CuSO4*5H2O` or `CuSO4·5H2O` |
 | States, which are copied to the key | `NaCl(s)`, `H2O (l)`, `O2(g)`, `Na^+(aq)` |
 
-Leave the coefficients out. Blank lines, and lines that start with `#`, are skipped.
+Leave the coefficients out, and oxidation states too: type `CuSO4`, and not `Cu(II)SO4`. Blank lines,
+and lines that start with `#`, are skipped.
 
 ## Reading the key
 

@@ -14,6 +14,9 @@ const digits = ascii_set("0123456789")
 const lowercase = ascii_set_where(c => c is 'a'..='z')
 const states: List<Text> = ["(s)", "(l)", "(g)", "(aq)"]
 
+// The oxidation states that are also spelled with symbols, those of iodine and vanadium.
+const numerals: List<Text> = ["I", "II", "III", "IV", "V", "VI", "VII", "VIII"]
+
 // Reads the formula that comes next, and leaves `input` just after it.
 pub fn read_formula(edit input: Scanner) -> Formula {
   start = input.offset()
@@ -38,9 +41,11 @@ type OpenGroup { closer: Text, atoms_before: Atoms }
 
 // Reads elements and bracketed groups. Open groups wait in a list, so they can nest to any depth.
 fn read_atoms(edit input: Scanner) -> Atoms {
+  start = input.offset()
   var atoms: Atoms = Map(), open_groups = List<OpenGroup>()
   while state_ahead(input) is none {
     if read_opener(edit input) is some(closer) {
+      refuse_numeral(input, closer)
       open_groups.push(OpenGroup { closer, atoms_before: replace(edit atoms, Map()) })
     } else if input.peek() is some('A'..='Z') {
       symbol = read_symbol(edit input)
@@ -58,7 +63,23 @@ fn read_atoms(edit input: Scanner) -> Atoms {
 
   if atoms.is_empty() { fail input.error("expected an element, such as H or Cl") }
   if open_groups.last() is some(group) { fail input.error("expected {group.closer}") }
+
+  // Only the end is a place for a state, so the (S) in CH3C(S)NH2 can only be sulfur.
+  if input.text_since(start).ends_with("(S)") {
+    fail input.error_at(
+      input.offset() - "S)".size,
+      "a solid is typed as (s), and a last sulfur atom without brackets",
+    )
+  }
+
   atoms
+}
+
+// Fails if the bracket that was just opened holds only a Roman numeral, as in Cu(II)SO4.
+fn refuse_numeral(input: Scanner, closer: Str) {
+  numeral = numerals.first_where(each => input.rest.strip_prefix(each)?.starts_with(closer) == true)
+    else return
+  fail input.error("leave out the oxidation state {numeral}, or if it's atoms, their brackets")
 }
 
 // Reads an opening bracket, and returns the one that has to close it.

@@ -25,7 +25,9 @@ test "atoms are counted through repeats, brackets and hydrates" {
   expect atoms_of("((CH3)3C)2O") == "C8 H18 O1"
   expect atoms_of("CuSO4*5H2O") == "Cu1 S1 O9 H10"
   expect atoms_of("K2SO4·Al2(SO4)3·24H2O(s)") == "K2 S4 O40 Al2 H48"
-  expect atoms_of("Ni(S)") == "Ni1 S1" and atoms_of("Ni(s)") == "Ni1"
+  expect atoms_of("CH3C(S)NH2") == "C2 H5 S1 N1" and atoms_of("Ni(s)") == "Ni1"
+  expect atoms_of("Fe(S)2") == "Fe1 S2" and atoms_of("Ca(IO3)2") == "Ca1 I2 O6"
+  expect atoms_of("K[I3]") == "K1 I3" and atoms_of("(VO)SO4") == "V1 O5 S1"
   expect atoms_of("(".repeat(100_000) + "H" + ")".repeat(100_000)) == "H1"
 }
 
@@ -46,6 +48,9 @@ test "slips are refused, with their column" {
   expect refusal("Ca[OH(aq)") == "6: expected ]"
   expect refusal("Ca()2") == "4: expected an element, such as H or Cl"
   expect refusal("CuSO4*5") == "8: expected an element, such as H or Cl"
+  expect refusal("Cu(II)SO4")
+    == "4: leave out the oxidation state II, or if it's atoms, their brackets"
+  expect refusal("Ni(S)") == "4: a solid is typed as (s), and a last sulfur atom without brackets"
   expect refusal("e-") == "1: an electron is typed as e^-"
   expect refusal("Mg^+2") == "5: a charge's sign comes last, as in SO4^2-"
   expect refusal("Fe^3") == "5: expected + or -, as in Na^+ or SO4^2-"
@@ -99,11 +104,13 @@ fn subscript(n: Repeats) -> Text {
   if n == 1 { "" } else { "{n}" }
 }
 
-// Checks that the text is counted as the plain reader counts it, and refused only if it's malformed
-// or has a number beyond 64 bits. Returns whether it was accepted.
+// Checks that the text is counted as the plain reader counts it, and refused only if it's
+// malformed, is ambiguous or has a number beyond 64 bits. Returns whether it was accepted.
 fn check_against_plain_reader(text: Str) -> Bool {
   expected = plain_reader.counts_in(text)
-  is_checkable = expected is some(counts) and counts.all((_, n) => n.abs().to_int() is not none)
+  is_checkable = expected is some(counts)
+    and counts.all((_, n) => n.abs().to_int() is not none)
+    and not plain_reader.is_ambiguous(text)
 
   var input = scan.new(text)
   formula = read_formula(edit input) catch _ {
@@ -235,9 +242,14 @@ test "a mistyped formula is never guessed at" (
 
 // Chemists put labels in brackets too. A reader may skip one or refuse it, but mustn't count it.
 fn check_adds_no_atoms(bare: Str, labeled: Str) {
-  var input = scan.new(labeled)
-  formula = read_formula(edit input) catch _ { return }
-  if input.is_at_end() { expect formula.atoms == parse(bare).atoms }
+  counted = atoms_if_accepted(labeled)
+  expect counted is none or counted == atoms_if_accepted(bare)
+}
+
+fn atoms_if_accepted(text: Str) -> Atoms? {
+  var input = scan.new(text)
+  formula = read_formula(edit input) catch _ { return none }
+  if input.is_at_end() { formula.atoms } else { none }
 }
 
 test "an oxidation state is never counted as atoms, wherever it stands" (

@@ -28,6 +28,14 @@ pub fn counts_in(formula: Str) -> Counts? {
   counts
 }
 
+// Whether something in brackets could be a label as well as atoms.
+pub fn is_ambiguous(formula: Str) -> Bool {
+  (body, _) = without_state(formula).cut('^')
+  rounded = body.replace("[", "(").replace("]", ")")
+  "I II III IV V VI VII VIII".words().any(numeral => rounded.contains("({numeral})"))
+    or body.replace("·", "*").split('*').any(part => part.ends_with("(S)"))
+}
+
 fn without_state(formula: Str) -> Str {
   for state in ["(s)", "(l)", "(g)", "(aq)"] {
     if formula.strip_suffix(state) is some(rest) {
