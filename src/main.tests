@@ -53,6 +53,13 @@ test "a bad equation keeps its number, and doesn't stop the others" with scenari
   })
 }
 
+test "a comment that ends in a lone CR doesn't hide the equation after it" with scenarios {
+  with_tool(() => {
+    expect run_command("", input: "# Redox\rCu + Ag^+ -> Cu^2+ + Ag\r")
+      == CommandResult { stdout: copper_key }
+  })
+}
+
 test "input that's missing or empty exits with 2" with scenarios {
   with_tool(() => {
     expect run_command("x")
