@@ -76,3 +76,48 @@ test "a key that can't be written exits with 3" with scenarios {
     expect process.wait_for_exit(1m) == 3
   })
 }
+
+table Row  | text: Str {
+  blank    | " "
+  comment  | "# Unit 4"
+  hopeless | "H2O -> H2O2"
+  mistyped | "Na + CL2 -> NaCl"
+}
+
+// Everything that Unicode says must end a line.
+table Break           | text: Str {
+  lf                  | "\n"
+  cr_lf               | "\r\n"
+  cr                  | "\r"
+  vertical_tab        | "\x0b"
+  form_feed           | "\x0c"
+  next_line           | "\u{85}"
+  line_separator      | "\u{2028}"
+  paragraph_separator | "\u{2029}"
+}
+
+type Sheet = List<(Row, Break)> where it.size <= 9
+
+// The key for a worksheet that has these rows, one on each line.
+fn key_for(rows: [Row]) -> Text {
+  var entries = List<Text>()
+  for at, row in rows {
+    verdict: Text = match row {
+      :blank | :comment => continue
+      :hopeless => "Can't be balanced as written.\n"
+        + "   Every substance would have to drop out, and switching sides wouldn't help."
+      :mistyped => "Not understood: line {at + 1}, column 7: L isn't an element."
+    }
+
+    entries.push("{entries.size + 1}. {row.text}\n   {verdict}\n")
+  }
+
+  entries.join("\n")
+}
+
+test "each equation gets its own entry, however the lines end" (sheet: Sheet) with scenarios {
+  input = sheet.map(((row, end)) => "{row.text}{end.text}").join("")
+  with_tool(() => {
+    expect run_command("", input: input).stdout == key_for(sheet.map(((row, _)) => row))
+  })
+}
