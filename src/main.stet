@@ -4,6 +4,7 @@
 import cli
 import io
 import ./key { Key }
+import ./worksheet
 
 // Balances chemical equations, one on each line, such as: Cu + Ag^+ -> Cu^2+ + Ag
 data Options { file: cli.File? }
@@ -12,11 +13,12 @@ Options is cli.Cli { file as "FILE" }
 
 fn make_key(file: cli.File?) -> Key {
   var answers = Key(), line_number = 0
-  io.reader_or_stdin(file?.path()).each_line(line => {
-    line_number += 1
-
+  io.reader_or_stdin(file?.path()).each_line(bytes => {
     // No formula has a replacement character, so an invalid byte spoils only its own equation.
-    answers.add(line.utf8_lossy(), line_number)
+    for line in worksheet.lines_in(bytes.utf8_lossy()) {
+      line_number += 1
+      answers.add(line, line_number)
+    }
   })
 
   answers
