@@ -60,6 +60,13 @@ test "a comment that ends in a lone CR doesn't hide the equation after it" with 
   })
 }
 
+test "two worksheets that each have a byte-order mark can be joined" with scenarios {
+  with_tool(() => {
+    expect run_command("", input: "\u{feff}# Week 1\n\u{feff}# Week 2\nCu + Ag^+ -> Cu^2+ + Ag\n")
+      == CommandResult { stdout: copper_key }
+  })
+}
+
 test "input that's missing or empty exits with 2" with scenarios {
   with_tool(() => {
     expect run_command("x")
