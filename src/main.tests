@@ -128,3 +128,21 @@ test "each equation gets its own entry, however the lines end" (sheet: Sheet) wi
     expect run_command("", input: input).stdout == key_for(sheet.map(((row, _)) => row))
   })
 }
+
+test "any blank character does what a space does" with scenarios {
+  sheet = " # Redox\n \n Cu (s) + Ag^+ -> Cu^2+ + Ag \nH2 O -> H2 + O2\n"
+  blanks = List
+    .filled_by(0x10000, code => code)
+    .filter_map(code => Char.of(u32(code)).map(c => "{c}"))
+    .filter(text => text.is_blank() and not Break.all.any(end => end.text == text))
+  expect blanks.has("\u{a0}") and blanks.has("\u{feff}")
+
+  with_tool(() => {
+    plain = run_command("", input: sheet)
+    expect plain.stdout.contains("Balanced: Cu (s) + 2 Ag^+")
+    expect plain.stdout.contains("2. H2 O -> H2 + O2\n   Not understood: line 4, column 4")
+    for blank in blanks {
+      expect run_command("", input: sheet.replace(" ", blank)) == plain
+    }
+  })
+}
