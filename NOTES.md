@@ -29,7 +29,8 @@
   stand, since each could be a label or atoms. So 2-iodopropane is `CH3CHICH3`, not `CH3CH(I)CH3`.
 - A substance that's written twice, such as a catalyst on both sides, counts as two. That gives
   several independent balances.
-- Any of Unicode's line breaks ends a line, including a lone CR.
+- Any of Unicode's line breaks ends a line, including a lone CR. Any other blank character, such as
+  a tab, a no-break space or a byte-order mark, is read and printed as a space.
 - Equations are numbered from 1, including those that aren't understood. A coefficient of 1 isn't
   printed, and the tally always has a line for charge.
 - Examples are in lowest terms, smallest first. They come from a limited search, so a smaller one

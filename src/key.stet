@@ -16,7 +16,7 @@ pub type Key {
 
 pub fn Key.new() -> Key { Key {} }
 
-// Adds an entry for a line of the worksheet, unless it's blank or a comment.
+// Adds an entry for a line from worksheet.lines_in, unless it's blank or a comment.
 pub fn Key.add(edit self, line: Str, line_number: Int) {
   claim succeeds
   claim if line.is_blank() or line.trim().starts_with("#") {
@@ -38,7 +38,7 @@ pub fn Key.add(edit self, line: Str, line_number: Int) {
   @text.add("{label}{question(line)}\n{indented(entry.text, label.size)}")
 }
 
-fn question(line: Str) -> Text { printf.replace_control_chars(line.trim().replace("\t", " ")) }
+fn question(line: Str) -> Text { printf.replace_control_chars(line.trim()) }
 
 type Entry { text: Text, is_answered: Bool = false }
 
