@@ -8,6 +8,17 @@
   substances can work as well as moving another. The key names the smallest sets that it finds, as
   alternatives. If dropping substances would work too, it names those first.
 - **How large is "too large to check"?** We take it to be what a signed 64-bit number can't hold.
+- **Should oxidation states be accepted?** `Cu(II)SO4` is refused. Skipping the numeral would be
+  kinder, but `CH3CH(I)CH3` would then lose its iodine, and `Fe(III)` its charge.
+- **Should the key warn of a slip that spells another formula?** `Cu2^+`, typed for `Cu^2+`, is two
+  atoms with one charge, as `O2^+` is. `CuIISO4` has two iodine atoms. Both can come out as
+  "Balanced", and only the tally shows the slip. A warning would also fall on some right formulas.
+- **Must there always be an example?** For about 20 substances with long counts, the search can miss
+  small answers and find only ones that are too large. The entry then gives the count, and says that
+  examples are left out. Finding the smallest would take a much slower search.
+- **Should the search for what has to switch have a limit?** It has none, and no part of the key is
+  printed until it ends. With 200 hydrocarbons in one equation, it takes half a minute. A limit would
+  leave such an equation without the names that the spec asks for.
 
 ## Rules that must always hold
 1. An equation that's shown as balanced has the same atoms and charge on both sides, and its tally

@@ -36,7 +36,7 @@ and lines that start with `#`, are skipped.
 | The entry says | Meaning |
 |-|-|
 | Balanced | This is the only answer, apart from its multiples. |
-| No single answer | There are several independent balances, as for `C + O2 -> CO + CO2`. It says how many, and shows three small examples. A student may correctly give another. |
+| No single answer | There are several independent balances, as for `C + O2 -> CO + CO2`. It says how many, and shows three examples, unless they're too large to check. A student may correctly give another. |
 | Can't be balanced as written | It names the substances that would have to drop out or switch sides, as H2O would in `NaOH + HCl + H2O -> NaCl`. |
 | Refused | A coefficient or a total is too large to check: beyond 9,223,372,036,854,775,807. Or, if it says so, the program caught a fault of its own. |
 | Not understood | It gives the line, the column and the reason. |
@@ -83,20 +83,23 @@ unless the following is true. src/meaning.stet has the exact definitions.
 - Adding an entry gives it the next number, and leaves the earlier ones alone. The text that main
   writes out is that key's.
 
-It's also proved that the recount never calls a right answer wrong, though it may find one too
-large. It isn't proved that the program finishes, or that it never panics.
+It's also proved that the recount never calls a right answer in lowest terms wrong, though it may
+find one too large. It isn't proved that the program finishes, or that it never panics.
+
+The examples and the changes are right, but needn't be the smallest there are.
 
 **Only tested:**
 
 - That an equation gets a verdict at all. A program that refused everything would satisfy the
   proofs, so only tests show that the solver's evidence passes the checks, that there are three
-  examples, and that nothing within 64 bits is called too large.
+  examples, and that "too large" is said only when some number went beyond 64 bits.
 - Reading formulas. That's compared with a second reader, on generated formulas with hydrates,
   charges, states and long counts, and on mistyped ones. The symbols are compared with a list by
-  name.
+  name. Labels such as `(II)` and `(S)` are added to generated formulas, and mustn't add atoms.
 - The sentences that name a change or a one-sided element, and that every way to mend an equation by
   switching one substance is listed.
-- That each line of the worksheet reaches the key, and the exit codes.
+- That each line of the worksheet reaches the key, whatever its line breaks and spaces, and the exit
+  codes.
 
 src/printed_key.tests reads the printed key back for generated equations of up to 15 substances. It
 recounts them, and follows the advice. src/model.tests compares the solver with a separate model on
