@@ -1,24 +1,9 @@
 # Notes
 
 ## Open questions about the spec
-- **Is a worksheet's equation allowed to have coefficients already?** The spec speaks only of
-  unbalanced equations. A typed coefficient is refused, since ignoring it might let a teacher think
-  that it had settled a question with several answers.
-- **Which substance "would have to" switch sides, when there's a choice?** Moving one set of
-  substances can work as well as moving another. The key names the smallest sets that it finds, as
-  alternatives. If dropping substances would work too, it names those first.
-- **How large is "too large to check"?** We take it to be what a signed 64-bit number can't hold.
-- **Should oxidation states be accepted?** `Cu(II)SO4` is refused. Skipping the numeral would be
-  kinder, but `CH3CH(I)CH3` would then lose its iodine, and `Fe(III)` its charge.
 - **Should the key warn of a slip that spells another formula?** `Cu2^+`, typed for `Cu^2+`, is two
   atoms with one charge, as `O2^+` is. `CuIISO4` has two iodine atoms. Both can come out as
   "Balanced", and only the tally shows the slip. A warning would also fall on some right formulas.
-- **Must there always be an example?** For about 20 substances with long counts, the search can miss
-  small answers and find only ones that are too large. The entry then gives the count, and says that
-  examples are left out. Finding the smallest would take a much slower search.
-- **Should the search for what has to switch have a limit?** It has none, and no part of the key is
-  printed until it ends. With 200 hydrocarbons in one equation, it takes half a minute. A limit would
-  leave such an equation without the names that the spec asks for.
 
 ## Rules that must always hold
 1. An equation that's shown as balanced has the same atoms and charge on both sides, and its tally
@@ -29,15 +14,18 @@
 4. I'm never told that an equation can't be balanced when it can. If a substance would have to drop
    out or switch sides, it's named.
 5. A formula is counted as I wrote it, or else refused. It's never guessed at.
-6. A number that's too large to check is refused, and never wrapped or rounded.
+6. A number that's too large to check, which means beyond a signed 64-bit number, is refused, and
+   never wrapped or rounded.
 7. A bad equation doesn't cost me the rest of the key, or shift its numbering.
 
 ## Other rules
+- A coefficient that's typed in a worksheet's equation is refused.
 - Symbols must be among the 118 elements. Isotopes such as D, and placeholders such as R, are refused.
 - A number can't start with 0, so the slip `C02` is refused. So are a dot in a formula, subscript
   characters, and a charge with no caret.
-- A Roman numeral from I to VIII that's alone in brackets is refused, as is `(S)` where a state could
-  stand, since each could be a label or atoms. So 2-iodopropane is `CH3CHICH3`, not `CH3CH(I)CH3`.
+- Oxidation states are refused. That goes for any Roman numeral from I to VIII that's alone in
+  brackets, and for `(S)` where a state could stand, since each could be a label or atoms. So
+  2-iodopropane is `CH3CHICH3`, not `CH3CH(I)CH3`.
 - A substance that's written twice, such as a catalyst on both sides, counts as two. That gives
   several independent balances.
 - Any of Unicode's line breaks ends a line, including a lone CR. Any other blank character, such as
@@ -45,9 +33,11 @@
 - Equations are numbered from 1, including those that aren't understood. A coefficient of 1 isn't
   printed, and the tally always has a line for charge.
 - Examples are in lowest terms, smallest first. They come from a limited search, so a smaller one
-  may exist. Any that's too large to check is left out, and the entry says so.
+  may exist. Any that's too large to check is left out, even if none is left, and the entry says so.
+- Where there's a choice of what to switch, the key lists alternatives, with dropping out first.
 - Every way to mend an equation by switching just one substance is listed. If it takes more, the sets
   that are listed work and have no needless member, but a smaller set may exist.
+- The search for what has to switch has no limit, and no part of the key is printed until it ends.
 - A side's charge is added up from left to right, and the equation is refused if that goes beyond 64
   bits on the way. The numbers behind "No single answer" and "Can't be balanced" may be of any size.
 - An equation that can't be balanced also gets a line for each element that's on only one side.
