@@ -99,6 +99,15 @@ test "an oxidation state or a capital (S) doesn't get a wrong answer" {
   expect warning(line).starts_with("Not understood: ")
 }
 
+test "a charge that's typed before its caret doesn't get a wrong answer" {
+  expect warning("Cu + Ag^+ -> Cu2^+ + Ag")
+    == "Not understood: line 1, column 16: "
+      + "type Cu^2+ for a charge of 2, or Cu2^1+ for a charge of 1."
+  expect warning("MnO4^- + SO32^- + H^+ -> Mn^2+ + SO42^- + H2O")
+    == "Not understood: line 1, column 13: "
+      + "type SO3^2- for a charge of 2, or SO32^1- for a charge of 1."
+}
+
 table Damage | text: Str {
   nothing    | ""
   digit      | "7"
