@@ -275,3 +275,43 @@ test "a state is never counted as atoms, however it's capitalized" (draft: Draft
     check_adds_no_atoms(bare, "{bare} ({state})")
   }
 }
+
+type ChargeDigit = Int where 2 <= it <= 9
+
+fn Draft.body(self) -> Text { Draft { ..self, charge: :neutral, state: :unstated }.typed() }
+
+test "an ion whose caret comes one place late is refused, with both ways to type it" (
+  draft: Draft,
+  last: Element,
+  count: Digits,
+  charge: ChargeDigit,
+) {
+  group = draft.group.typed()
+  for body in [last.typed(), "({group})", "[{group}]", "{draft.body()}{last.typed()}{count}"] {
+    for sign in ["+", "-"] {
+      mistyped = "{body}{charge}^{sign}{draft.state.text}"
+      expect atoms_if_accepted(mistyped) is none
+
+      // A draft may have a slip of its own, such as a count that's too large.
+      (meant, spelled) = ("{body}^{charge}{sign}", "{body}{charge}^1{sign}")
+      expect refusal(mistyped)
+        == if check_against_plain_reader(spelled) {
+          "{body.char_count() + 1}: type {meant} for a charge of {charge}, "
+            + "or {spelled} for a charge of 1"
+        } else {
+          refusal(spelled)
+        }
+    }
+  }
+}
+
+test "an ion is refused for its caret only if the second reader finds it ambiguous" (draft: Draft) {
+  group = draft.group.typed()
+  for body in [draft.body(), "[{group}]", "({group})({group})", "[{group}]*({group})"] {
+    for count in ["", "1", "2", "9", "10", "21", "12", "109"] {
+      for charge in ["", "^+", "^-", "^1+", "^2-"] {
+        _ = check_against_plain_reader("{body}{count}{charge}{draft.state.text}")
+      }
+    }
+  }
+}

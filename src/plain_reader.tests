@@ -28,9 +28,19 @@ pub fn counts_in(formula: Str) -> Counts? {
   counts
 }
 
-// Whether something in brackets could be a label as well as atoms.
+// Whether a formula that's well formed has to be refused, since it could mean two things.
 pub fn is_ambiguous(formula: Str) -> Bool {
-  (body, _) = without_state(formula).cut('^')
+  (body, charge) = without_state(formula).cut('^')
+  could_hold_label(body) or (charge is some("+" | "-") and could_end_in_charge(body))
+}
+
+fn could_end_in_charge(body: Str) -> Bool {
+  before = body[..start_of_run(body, c => c.is_digit())]
+  count = body[before.size..]
+  count.bytes.last() is some('2'..='9') and (count.size >= 2 or start_of_last_unit(before) == 0)
+}
+
+fn could_hold_label(body: Str) -> Bool {
   rounded = body.replace("[", "(").replace("]", ")")
   "I II III IV V VI VII VIII".words().any(numeral => rounded.contains("({numeral})"))
     or body.replace("·", "*").split('*').any(part => part.ends_with("(S)"))
