@@ -1,9 +1,7 @@
 # Notes
 
 ## Open questions about the spec
-- **Should the key warn of a slip that spells another formula?** `Cu2^+`, typed for `Cu^2+`, is two
-  atoms with one charge, as `O2^+` is. `CuIISO4` has two iodine atoms. Both can come out as
-  "Balanced", and only the tally shows the slip. A warning would also fall on some right formulas.
+None.
 
 ## Rules that must always hold
 1. An equation that's shown as balanced has the same atoms and charge on both sides, and its tally
@@ -17,6 +15,7 @@
 6. A number that's too large to check, which means beyond a signed 64-bit number, is refused, and
    never wrapped or rounded.
 7. A bad equation doesn't cost me the rest of the key, or shift its numbering.
+8. An ion such as `Cu2^+` or `SO42^-` never gets an answer until I've said which ion I mean.
 
 ## Other rules
 - A coefficient that's typed in a worksheet's equation is refused.
@@ -26,6 +25,10 @@
 - Oxidation states are refused. That goes for any Roman numeral from I to VIII that's alone in
   brackets, and for `(S)` where a state could stand, since each could be a label or atoms. So
   2-iodopropane is `CH3CHICH3`, not `CH3CH(I)CH3`.
+- The refusal of an ion such as `Cu2^+`, whose rule is in README.md, is the only warning of a slip
+  that spells another formula. For that rule, a hydrate's parts count together.
+- A line reports only its first slip. An ion that can't be read to the end of its charge, such as
+  `Hg2^+2` or `[Cu2^+]`, gets the reason for that, and not the one for a misplaced caret.
 - A substance that's written twice, such as a catalyst on both sides, counts as two. That gives
   several independent balances.
 - Any of Unicode's line breaks ends a line, including a lone CR. Any other blank character, such as

@@ -24,12 +24,24 @@ Give it a file with one equation on each line, or pipe them in:
 | The arrow | `->`, `→` or `=` |
 | Groups, nested to any depth | `Ca3(PO4)2`, `K4[Fe(CN)6]` |
 | Ions, always with a caret | `Na^+`, `Fe^3+`, `SO4^2-` |
+| A charge of 1, after a count that could be the charge | `I3^1-`, `O2^1+`, `C6H13^1+` |
 | An electron | `e^-` |
 | Hydrates | `CuSO4*5H2O` or `CuSO4·5H2O` |
 | States, which are copied to the key | `NaCl(s)`, `H2O (l)`, `O2(g)`, `Na^+(aq)` |
 
 Leave the coefficients out, and oxidation states too: type `CuSO4`, and not `Cu(II)SO4`. Blank lines,
 and lines that start with `#`, are skipped.
+
+`Cu2^+` and `SO42^-` are refused, since the last digit could be a count or the charge. Type `Cu^2+`
+for a charge of 2, or `Cu2^1+` for a charge of 1. An ion is refused when all three of these are true,
+even a real one such as `I3^-`:
+
+- Its charge is `^+` or `^-`, with no number.
+- Just before the caret is a count whose last digit is 2 to 9.
+- That count has two or more digits, or all that comes before it is one symbol or one bracketed group.
+
+So `NH4^+`, `Al(OH)4^-` and `C60^-` are fine. Other slips that spell a formula, such as `FeSCN2^+` or
+`CuIISO4`, are counted as typed, and only the tally shows them.
 
 ## Reading the key
 
@@ -96,6 +108,7 @@ The examples and the changes are right, but needn't be the smallest there are.
 - Reading formulas. That's compared with a second reader, on generated formulas with hydrates,
   charges, states and long counts, and on mistyped ones. The symbols are compared with a list by
   name. Labels such as `(II)` and `(S)` are added to generated formulas, and mustn't add atoms.
+  Generated ions have their caret moved one place late, and must be refused by the rule above.
 - The sentences that name a change or a one-sided element, and that every way to mend an equation by
   switching one substance is listed.
 - That each line of the worksheet reaches the key, whatever its line breaks and spaces, and the exit

@@ -24,6 +24,13 @@ test "a charge without a caret is refused" {
   expect refusal("Ca^++ -> Ca") == "5: {message}"
 }
 
+test "a misplaced caret is reported at its digit, unless another slip comes first" {
+  message = "type Cu^2+ for a charge of 2, or Cu2^1+ for a charge of 1"
+  expect refusal("CuSO4·5H2O → Cu2^+ + SO42^- + h2o") == "16: {message}"
+  expect refusal("Cu2^++e^-->Cu") == "3: {message}"
+  expect refusal("CL2 + Cu -> Cu2^+") == "2: L isn't an element"
+}
+
 test "other slips are refused, with their column" {
   expect refusal("2 H2 + O2 -> H2O") == "1: expected a formula with no number in front of it"
   expect refusal("H₂ -> H") == "2: counts are typed as plain digits, as in H2O"

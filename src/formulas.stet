@@ -32,6 +32,7 @@ pub fn read_formula(edit input: Scanner) -> Formula {
   }
 
   charge = if input.eat("^") { read_charge(edit input) } else { 0 }
+  refuse_late_caret(input, start)
   skip_state(edit input)
   Formula { text: input.text_since(start), atoms, charge }
 }
@@ -133,6 +134,34 @@ fn read_charge(edit input: Scanner) -> Int {
   }
 
   if is_positive { size } else { -size }
+}
+
+// Fails if the ion that was just read, from `start`, may have its charge before the caret, as Cu2^+
+// and SO42^- do. One digit after several symbols or groups, as in NH4^+, is taken to be a count.
+fn refuse_late_caret(input: Scanner, start: Size) {
+  (body, some(sign)) = input.text_since(start).cut('^') else return
+  if sign is not "+" | "-" or body.bytes.last() is not some('2'..='9') { return }
+
+  at = body.size - 1
+  (before, digit) = (body[..at], body[at..])
+  is_long_count = before.bytes.last() is some('0'..='9')
+  if is_long_count or outer_unit_count(before) == 1 {
+    fail input.error_at(
+      start + at,
+      "type {before}^{digit}{sign} for a charge of {digit}, or {body}^1{sign} for a charge of 1",
+    )
+  }
+}
+
+// Counts the symbols and bracketed groups that aren't inside a group.
+fn outer_unit_count(formula: Str) -> Int {
+  var units = 0, depth = 0
+  for c in formula.bytes {
+    if depth == 0 and c is 'A'..='Z' | '(' | '[' { units += 1 }
+    if c is '(' | '[' { depth += 1 } else if c is ')' | ']' { depth -= 1 }
+  }
+
+  units
 }
 
 // Adds `copies` of a group that ends at `input`'s position.

@@ -56,6 +56,15 @@ test "slips are refused, with their column" {
   expect refusal("Fe^3") == "5: expected + or -, as in Na^+ or SO4^2-"
 }
 
+test "a count that could be the charge needs the charge's number" {
+  expect refusal("I3^-") == "2: type I^3- for a charge of 3, or I3^1- for a charge of 1"
+  expect refusal("Cu2^+ (aq)") == "3: type Cu^2+ for a charge of 2, or Cu2^1+ for a charge of 1"
+  expect parse("I3^1-").charge == -1 and atoms_of("I3^1-") == "I3"
+  expect refusal(each("Hg2^2+", "NH4^+", "Al(OH)4^-", "C60^-", "FeSCN2^+")) == "accepted"
+  expect refusal("Hg2^+2") == "6: a charge's sign comes last, as in SO4^2-"
+  expect refusal("[Cu2^+]") == "5: expected ]"
+}
+
 test "counts are exact up to 64 bits, and refused beyond" {
   expect atoms_of("H9223372036854775806H") == "H9223372036854775807"
   expect refusal("H9223372036854775807H") == "22: there are too many H atoms to check"

@@ -53,6 +53,119 @@ test "a bad equation keeps its number, and doesn't stop the others" with scenari
   })
 }
 
+test "an ion that could mean two things gets no answer" with scenarios {
+  with_tool(() => {
+    input = """
+      # Ions
+      Al(s) + Cu2^+(aq) -> Al3^+(aq) + Cu(s)
+
+      I2 + I^- -> I3^-
+      MnO4^- + SO32^- + H^+ -> Mn^2+ + SO42^- + H2O
+      Fe^3+ + CN^- -> [Fe(CN)6]3^-
+      H2 + O2 -> H2O
+      """
+    stdout = """
+      1. Al(s) + Cu2^+(aq) -> Al3^+(aq) + Cu(s)
+         Not understood: line 2, column 11: type Cu^2+ for a charge of 2, or Cu2^1+ for a charge of 1.
+
+      2. I2 + I^- -> I3^-
+         Not understood: line 4, column 14: type I^3- for a charge of 3, or I3^1- for a charge of 1.
+
+      3. MnO4^- + SO32^- + H^+ -> Mn^2+ + SO42^- + H2O
+         Not understood: line 5, column 13: type SO3^2- for a charge of 2, or SO32^1- for a charge of 1.
+
+      4. Fe^3+ + CN^- -> [Fe(CN)6]3^-
+         Not understood: line 6, column 26: type [Fe(CN)6]^3- for a charge of 3, or [Fe(CN)6]3^1- for a charge of 1.
+
+      5. H2 + O2 -> H2O
+         Balanced: 2 H2 + O2 -> 2 H2O
+                   left  right
+           H          4      4
+           O          2      2
+           charge     0      0
+
+      """
+    stderr = "balance: equations that need a look: 4 of 5\n"
+    expect run_command("", input: input) == CommandResult { exit_code: 1, stdout, stderr }
+  })
+}
+
+test "either meaning is answered once the charge has its number" with scenarios {
+  with_tool(() => {
+    input = """
+      Cu + Ag^+ -> Cu^2+ + Ag
+      Cu + Ag^+ -> Cu2^1+ + Ag
+      I2 + I^- -> I3^1-
+      """
+    stdout = """
+      1. Cu + Ag^+ -> Cu^2+ + Ag
+         Balanced: Cu + 2 Ag^+ -> Cu^2+ + 2 Ag
+                   left  right
+           Cu         1      1
+           Ag         2      2
+           charge    +2     +2
+
+      2. Cu + Ag^+ -> Cu2^1+ + Ag
+         Balanced: 2 Cu + Ag^+ -> Cu2^1+ + Ag
+                   left  right
+           Cu         2      2
+           Ag         1      1
+           charge    +1     +1
+
+      3. I2 + I^- -> I3^1-
+         Balanced: I2 + I^- -> I3^1-
+                   left  right
+           I          3      3
+           charge    -1     -1
+
+      """
+    expect run_command("", input: input) == CommandResult { stdout }
+  })
+}
+
+test "other ions need no 1 in their charge" with scenarios {
+  with_tool(() => {
+    input = """
+      Hg2^2+ + Cl^- -> Hg2Cl2
+      NH4^+ + NO3^- -> N2O + H2O
+      Al(OH)3 + OH^- -> Al(OH)4^-
+      C60 + e^- -> C60^-
+      """
+    stdout = """
+      1. Hg2^2+ + Cl^- -> Hg2Cl2
+         Balanced: Hg2^2+ + 2 Cl^- -> Hg2Cl2
+                   left  right
+           Hg         2      2
+           Cl         2      2
+           charge     0      0
+
+      2. NH4^+ + NO3^- -> N2O + H2O
+         Balanced: NH4^+ + NO3^- -> N2O + 2 H2O
+                   left  right
+           N          2      2
+           H          4      4
+           O          3      3
+           charge     0      0
+
+      3. Al(OH)3 + OH^- -> Al(OH)4^-
+         Balanced: Al(OH)3 + OH^- -> Al(OH)4^-
+                   left  right
+           Al         1      1
+           O          4      4
+           H          4      4
+           charge    -1     -1
+
+      4. C60 + e^- -> C60^-
+         Balanced: C60 + e^- -> C60^-
+                   left  right
+           C         60     60
+           charge    -1     -1
+
+      """
+    expect run_command("", input: input) == CommandResult { stdout }
+  })
+}
+
 test "a comment that ends in a lone CR doesn't hide the equation after it" with scenarios {
   with_tool(() => {
     expect run_command("", input: "# Redox\rCu + Ag^+ -> Cu^2+ + Ag\r")

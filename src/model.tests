@@ -21,7 +21,7 @@ fn Species.typed(self) -> Text {
   if @hydrogen > 0 { text.add("H{@hydrogen}") }
   if @oxygen > 0 { text.add("(O){@oxygen}") }
   if @charge != 0 {
-    text.add(if @charge > 0 { "^+" } else { "^-" })
+    text.add(if @charge > 0 { "^1+" } else { "^1-" })
   }
 
   text
