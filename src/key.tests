@@ -82,6 +82,21 @@ test "substances that would have to switch sides are named" {
     """
 }
 
+test "a substance that's written twice doesn't get the same advice twice" {
+  expect warning("NaOH + HCl + H2O + H2O -> NaCl") == """
+    Can't be balanced as written.
+    H2O would have to switch to the right side.
+    O appears only on the left side, in NaOH and H2O.
+    H appears only on the left side, in NaOH, HCl and H2O.
+    """
+  expect warning("H2 + N2 + O2 + N2 -> H2O") == """
+    Can't be balanced as written.
+    N2 and N2 would have to drop out.
+    Or else N2 would have to switch to the right side.
+    N appears only on the left side, in N2.
+    """
+}
+
 test "an equation that no change can save says so" {
   expect warning("H2O -> H2O2") == """
     Can't be balanced as written.
