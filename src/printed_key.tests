@@ -4,8 +4,10 @@ import big { Integer }
 import random { Rng }
 import server/scenarios { run_command }
 import ./elements
+import ./equations
 import ./main
 import ./plain_reader
+import ./solver
 
 data Term { formula: Text, is_left: Bool }
 
@@ -141,19 +143,35 @@ fn check_answered(terms: [Term], entry: Str) {
   expect Set.of(examples).size == examples.size and (examples.size == 3) == (omission is none)
 }
 
+fn names_in(list: Str) -> List<Text> {
+  list.replace(" and ", ", ").split_text(", ").map(name => "{name}")
+}
+
+// Returns each formula that a line of advice names, with what it would have to do.
+fn steps_in(advice: Str) -> List<(Text, Text)> {
+  var steps = List<(Text, Text)>()
+  for clause in advice.trim_prefix("Or else ").trim_suffix(".").split_text(", and ") {
+    (names, some(change)) = clause.cut_text(" would have to ") else panic("it names a change")
+    for name in names_in(names) { steps.push((name, change)) }
+  }
+
+  steps
+}
+
+fn Term.switching(self) -> Text {
+  "switch to the {if @is_left { "right" } else { "left" }} side"
+}
+
 // Makes the change that a line of advice names.
 fn following(advice: Str, terms: [Term]) -> List<Term> {
   var changed = copy terms
-  for clause in advice.trim_prefix("Or else ").trim_suffix(".").split_text(", and ") {
-    (names, some(change)) = clause.cut_text(" would have to ") else panic("it names a change")
-    for name in names.replace(" and ", ", ").split_text(", ") {
-      at = changed.find_where(term => term.formula == name) else panic("it names a substance")
-      if change == "drop out" {
-        changed.remove(at)
-      } else {
-        expect change == "switch to the {if changed[at].is_left { "right" } else { "left" }} side"
-        changed[at].is_left = not changed[at].is_left
-      }
+  for (name, change) in steps_in(advice) {
+    at = changed.find_where(term => term.formula == name) else panic("it names a substance")
+    if change == "drop out" {
+      changed.remove(at)
+    } else {
+      expect change == changed[at].switching()
+      changed[at].is_left = not changed[at].is_left
     }
   }
 
@@ -219,6 +237,50 @@ test "a planted mistake is named, and all of the printed advice works" (seed: u6
     expect mended.has(intended) or (has_stray and mended == [terms[..terms.size - 1]])
     for at, answer in entries_for(mended.map(each => typed(each))) {
       check_answered(mended[at], answer)
+    }
+  })
+}
+
+// Returns an equation over so few formulas that most are written several times, on either side.
+fn repetitive_equation(edit rng: Rng) -> List<Term> {
+  var formulas = "H2 O2 H2O H2O(l) HOH N2 NH3 Ar C CO2".words().list()
+  rng.shuffle(edit formulas)
+  formulas.truncate(3 + rng.below(4))
+  [true, false].flat_map(is_left => List.filled_by(1 + rng.below(5), _ => {
+    Term { formula: formulas[rng.below(formulas.size)], is_left }
+  }))
+}
+
+test "each different change is offered once, in the order that it was found" (seed: u64)
+    with scenarios {
+  var rng = random.new(seed)
+  sheet = List.filled_by(4, _ => repetitive_equation(edit rng))
+  with_tool(() => {
+    for number, entry in entries_for(sheet.map(terms => typed(terms))) {
+      terms = sheet[number]
+      :impossible(repairs) = solver.solve(equations.parse(typed(terms))) else continue
+      found = repairs.map(repair => {
+        drops = repair.dropped.map(at => (terms[at].formula, Text("drop out")))
+        (drops + repair.switched.map(at => (terms[at].formula, terms[at].switching()))).sorted()
+      })
+
+      offered = entry.lines().filter(line => line.contains(" would have to "))
+      if found.is_empty() { continue }
+      expect offered.map(line => steps_in(line).sorted()) == Set.of(found).keys()
+    }
+  })
+}
+
+test "a one-sided element's formulas are each named once, where they first come" (seed: u64)
+    with scenarios {
+  var rng = random.new(seed)
+  terms = repetitive_equation(edit rng)
+  formulas = Set.of(terms.map(term => term.formula)).keys()
+  with_tool(() => {
+    for line in entries_for([typed(terms)])[0].lines() {
+      (symbol, some(place)) = line.cut_text(" appears only ") else continue
+      (_, some(names)) = place.trim_suffix(".").cut_text(", in ") else panic("it names formulas")
+      expect names_in(names) == formulas.filter(formula => counts(formula).has(symbol))
     }
   })
 }
