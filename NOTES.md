@@ -16,6 +16,7 @@ None.
    never wrapped or rounded.
 7. A bad equation doesn't cost me the rest of the key, or shift its numbering.
 8. An ion such as `Cu2^+` or `SO42^-` never gets an answer until I've said which ion I mean.
+9. I'm never offered the same change twice, and no different change is lost.
 
 ## Other rules
 - A coefficient that's typed in a worksheet's equation is refused.
@@ -40,7 +41,12 @@ None.
 - Where there's a choice of what to switch, the key lists alternatives, with dropping out first.
 - Every way to mend an equation by switching just one substance is listed. If it takes more, the sets
   that are listed work and have no needless member, but a smaller set may exist.
+- An alternative is left out if it names the same formulas as an earlier one, as many times each and
+  with the same changes, in whatever order. If both copies of a substance must change, both are named.
+- Two formulas are the same only if they're typed the same. So `H2O`, `HOH`, `H2O(l)` and `H2O (l)`
+  each get their own advice.
 - The search for what has to switch has no limit, and no part of the key is printed until it ends.
 - A side's charge is added up from left to right, and the equation is refused if that goes beyond 64
   bits on the way. The numbers behind "No single answer" and "Can't be balanced" may be of any size.
-- An equation that can't be balanced also gets a line for each element that's on only one side.
+- An equation that can't be balanced also gets a line for each element that's on only one side. It
+  names each formula once, where it first comes.

@@ -49,7 +49,7 @@ So `NH4^+`, `Al(OH)4^-` and `C60^-` are fine. Other slips that spell a formula, 
 |-|-|
 | Balanced | This is the only answer, apart from its multiples. |
 | No single answer | There are several independent balances, as for `C + O2 -> CO + CO2`. It says how many, and shows three examples, unless they're too large to check. A student may correctly give another. |
-| Can't be balanced as written | It names the substances that would have to drop out or switch sides, as H2O would in `NaOH + HCl + H2O -> NaCl`. |
+| Can't be balanced as written | It names the substances that would have to drop out or switch sides, as H2O would in `NaOH + HCl + H2O -> NaCl`. If there's a choice, each alternative is given once. |
 | Refused | A coefficient or a total is too large to check: beyond 9,223,372,036,854,775,807. Or, if it says so, the program caught a fault of its own. |
 | Not understood | It gives the line, the column and the reason. |
 

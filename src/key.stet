@@ -2,6 +2,7 @@
 part key_claims
 
 import printf
+import ./alternatives
 import ./equations { Equation, Quantity, Side, Substance }
 import ./layout { with_tally }
 import ./recount { Balance, Rejection }
@@ -95,7 +96,7 @@ fn no_answer(equation: Equation, options: [Repair]) -> Text {
   claim result.starts_with("Can't be balanced as written.\n")
 
   var text = "Can't be balanced as written.\n"
-  for at, repair in options {
+  for at, repair in alternatives.without_repeats(equation, options) {
     if at > 0 { text.add("Or else ") }
     text.add("{advice(equation, repair)}.\n")
   }
@@ -117,7 +118,8 @@ fn one_sided_note(equation: Equation, quantity: Quantity) -> Text? {
   holders = equation.substances.filter(substance => substance.amount(quantity) > 0)
   side = (try holders.first()).side
   if holders.any(holder => holder.side != side) { return none }
-  "{symbol} appears only on the {side} side, in {names(holders)}."
+  formulas = Set.of(holders.map(holder => holder.formula.text)).keys()
+  "{symbol} appears only on the {side} side, in {listed(formulas)}."
 }
 
 fn advice(equation: Equation, repair: Repair) -> Text {
@@ -134,9 +136,12 @@ fn advice(equation: Equation, repair: Repair) -> Text {
   changes.join(", and ")
 }
 
-// Lists the substances as in "A", "A and B" or "A, B and C".
 fn names(substances: [Substance]) -> Text {
-  var formulas = substances.map(substance => substance.formula.text)
+  listed(substances.map(substance => substance.formula.text))
+}
+
+// Lists the formulas as in "A", "A and B" or "A, B and C".
+fn listed(take formulas: List<Text>) -> Text {
   last = formulas.pop() else panic("there's a substance to name")
   if formulas.is_empty() { last } else { "{formulas.join(", ")} and {last}" }
 }

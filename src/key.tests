@@ -97,6 +97,15 @@ test "a substance that's written twice doesn't get the same advice twice" {
     """
 }
 
+test "the same advice isn't given again in another order" {
+  expect warning("H2O -> O2 + H2O + Ar + Ar + O2") == """
+    Can't be balanced as written.
+    O2, Ar, Ar and O2 would have to drop out.
+    Or else Ar and O2 would have to switch to the left side.
+    Ar appears only on the right side, in Ar.
+    """
+}
+
 test "an equation that no change can save says so" {
   expect warning("H2O -> H2O2") == """
     Can't be balanced as written.
