@@ -95,6 +95,10 @@ unless the following is true. src/meaning.stet has the exact definitions.
 - Adding an entry gives it the next number, and leaves the earlier ones alone. The text that main
   writes out is that key's.
 
+**Proved of the changes that are picked for the key** (src/alternatives.stet): no two name the same
+formulas, as many times each and with the same changes. Each is one that was found and checked, and
+any that's left out is the same as one that's picked. Their order, and printing them, are only tested.
+
 It's also proved that the recount never calls a right answer in lowest terms wrong, though it may
 find one too large. It isn't proved that the program finishes, or that it never panics.
 
@@ -115,5 +119,5 @@ The examples and the changes are right, but needn't be the smallest there are.
   codes.
 
 src/printed_key.tests reads the printed key back for generated equations of up to 15 substances. It
-recounts them, and follows the advice. src/model.tests compares the solver with a separate model on
-small ones.
+recounts them, follows the advice, and looks for repeats where a formula is written twice.
+src/model.tests compares the solver with a separate model on small ones.
