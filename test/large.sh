@@ -15,6 +15,14 @@ test "$code" = 1
 grep -qF 'there are 498 independent balances' out
 test "$(grep -c 'Example' out)" = 3
 
+# A hundred formulas, each written twice. Switching any one of them would do.
+awk 'BEGIN { for (n = 0; n < 200; n++) printf "S%d + ", n % 100 + 1; print "O2 -> O3" }' > twice
+code=0
+"$PROGRAM" twice > out 2> err || code=$?
+test "$code" = 1
+test "$(grep -c 'would have to switch' out)" = 100
+test "$(sort -u out | grep -c 'would have to switch')" = 100
+
 # Prints an equation with small subscripts in which each element multiplies the coefficients by 100.
 chain() {
   echo "$@" | awk '{
