@@ -1,7 +1,9 @@
 # Notes
 
 ## Open questions about the spec
-None.
+- Should advice be given if it leaves nothing that I typed on one side? For `H2 -> O2 (acidic)`, the
+  key says that O2 would have to switch to the left side, since H2O may be added on the right. That's
+  true, so it's given, but to run the changed equation I have to type the H2O myself.
 
 ## Rules that must always hold
 1. An equation that's shown as balanced has the same atoms and charge on both sides, and its tally
@@ -17,6 +19,9 @@ None.
 7. A bad equation doesn't cost me the rest of the key, or shift its numbering.
 8. An ion such as `Cu2^+` or `SO42^-` never gets an answer until I've said which ion I mean.
 9. I'm never offered the same change twice, and no different change is lost.
+10. A completed equation really balances. It has all my substances where I typed them, and besides
+    them only what its label allows, each on one side at most. Rules 1 to 9 hold with a label too.
+11. An equation with no label has nothing added, and its entry never mentions a label.
 
 ## Other rules
 - A coefficient that's typed in a worksheet's equation is refused.
@@ -50,3 +55,14 @@ None.
   bits on the way. The numbers behind "No single answer" and "Can't be balanced" may be of any size.
 - An equation that can't be balanced also gets a line for each element that's on only one side. It
   names each formula once, where it first comes.
+
+## Other rules for labelled equations
+- A label may have spaces after it. A slip gets the reason and column that it would get if the line
+  ended before the label's spaces. A line with nothing but a label is not understood.
+- What may be added is settled by the equation as I typed it. So if I typed H2O on the wrong side,
+  the advice is to switch it, and not to drop it so that it can be added.
+- Anything with the atoms and charge of `H3O^+`, such as `OH3^+`, counts as H^+. It doesn't count as H2O.
+- Lowest terms, the limit of 64 bits and the order of the examples all count what's added.
+- Advice names only substances that I typed. An element gets no "appears only on" line if it's in a
+  substance that may be added to this equation.
+- The advice to label it as a half-reaction is given even if that answer would be too large to check.
