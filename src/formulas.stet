@@ -17,6 +17,8 @@ const states: List<Text> = ["(s)", "(l)", "(g)", "(aq)"]
 // The oxidation states that are also spelled with symbols, those of iodine and vanadium.
 const numerals: List<Text> = ["I", "II", "III", "IV", "V", "VI", "VII", "VIII"]
 
+pub fn Formula.has_state(self) -> Bool { states.any(state => @text.ends_with(state)) }
+
 // Reads the formula that comes next, and leaves `input` just after it.
 pub fn read_formula(edit input: Scanner) -> Formula {
   start = input.offset()

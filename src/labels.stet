@@ -1,0 +1,43 @@
+// The labels that an equation may end with, such as (acidic), and what each lets the program add.
+import scan
+import ./formulas { Formula }
+
+// `also_typed_as` has any other formulas that count as this one.
+table Addition | text: Str | state: Str | also_typed_as: [Str] {
+  hydrogen_ion | "H^+"     | "(aq)"     | ["H3O^+"]
+  hydroxide    | "OH^-"    | "(aq)"     | []
+  water        | "H2O"     | "(l)"      | []
+  electron     | "e^-"     | ""         | []
+}
+
+// No mixture of one label's additions balances by itself, which the solver relies on.
+pub table Label | text: Str       | additions: [Addition] {
+  acidic        | "(acidic)"      | [:hydrogen_ion, :water]
+  basic         | "(basic)"       | [:hydroxide, :water]
+  half          | "(half)"        | [:electron]
+  acidic_half   | "(acidic half)" | [:hydrogen_ion, :water, :electron]
+  basic_half    | "(basic half)"  | [:hydroxide, :water, :electron]
+}
+
+// Returns what may be added to an equation that has these formulas, in the order that it's printed.
+pub fn Label.addable(self, typed: [Formula]) -> List<Formula> {
+  has_states = typed.any(formula => formula.has_state())
+  @additions
+    .filter(addition => not addition.is_among(typed))
+    .map(addition => read(if has_states { addition.text + addition.state } else { addition.text }))
+}
+
+fn Addition.is_among(self, typed: [Formula]) -> Bool {
+  is_typed(@text, typed) or @also_typed_as.any(text => is_typed(text, typed))
+}
+
+// This goes by atoms and charge, so HOH and H2O(g) are both H2O.
+fn is_typed(text: Str, typed: [Formula]) -> Bool {
+  wanted = read(text)
+  typed.any(formula => formula.atoms == wanted.atoms and formula.charge == wanted.charge)
+}
+
+fn read(text: Str) -> Formula {
+  var input = scan.new(text)
+  formulas.read_formula(edit input) catch _ { panic("an addition's formula is well formed") }
+}
