@@ -1,6 +1,7 @@
 // Reads an unbalanced equation, such as "Fe + O2 -> Fe2O3".
 import scan { Scanner }
 import ./formulas { Formula }
+import ./labels { Label }
 
 pub type Side = left | right
 
@@ -8,10 +9,20 @@ pub fn Side.opposite(self) -> Side {
   if self is :left { :right } else { :left }
 }
 
-pub data Substance { side: Side, formula: Formula }
+// An optional substance wasn't typed, but may be added. It's listed on the left, and its amount
+// says where it goes: a negative one puts it on the right, and 0 leaves it out.
+pub data Substance { side: Side, formula: Formula, is_optional: Bool = false }
 
-// The substances are in the order that they were written.
-pub data Equation { substances: List<Substance> }
+// The substances are in the order that they were written, and then come the optional ones.
+pub data Equation { substances: List<Substance>, label: Label? = none }
+
+// Returns what was typed, with this label in place of any other.
+pub fn Equation.labelled(self, label: Label) -> Equation {
+  typed = @substances.filter(substance => not substance.is_optional)
+  optional = label.addable(typed.map(substance => substance.formula))
+    .map(formula => Substance { side: :left, formula, is_optional: true })
+  Equation { substances: typed + optional, label }
+}
 
 // Something that a reaction conserves: the atoms of one element, or electric charge.
 pub type Quantity = atoms(symbol: Text) | charge

@@ -50,3 +50,9 @@ test "the quantities are the elements as they first appear, and then the charge"
   expect equation.quantities().map(quantity => equation.substances[0].amount(quantity))
     == [1, 1, 0, -1]
 }
+
+test "a label's substances follow the typed ones, and replace another label's" {
+  equation = parse("HOH -> O2").labelled(:basic).labelled(:acidic_half)
+  expect equation.substances.map(substance => "{substance.formula.text} {substance.is_optional}")
+    == ["HOH false", "O2 false", "H^+ true", "e^- true"]
+}
