@@ -11,14 +11,18 @@ import ./meaning {
   Factor, Mixture, divides_all, fixes_the_rest, is_answer, is_balanced, is_multiple, is_zero_at,
   true_total, uses_alone, varies_alone,
 }
-import ./recount { Balance }
 
-// Positive coefficients can't obey a law whose factors are positive or 0, unless they're all 0.
+// Positive coefficients can't obey a law whose factors are positive or 0, unless they're all 0. An
+// optional substance could make up the difference, so it mustn't come into the law.
 pub fn shows_no_answer(equation: Equation, derivation: Derivation) -> Bool {
   claim if result { meaning.has_no_answer(equation) }
 
   factors = laws.derive(equation, derivation)
-  if factors.any(factor => factor.sign() < 0) { return false }
+  for at, factor in factors {
+    if factor.is_zero() { continue }
+    if factor.sign() < 0 or equation.substances[at].is_optional { return false }
+  }
+
   prove every mixture: Mixture {
     if is_answer(equation, mixture.amounts) {
       every factor in factors { factor.value() == 0 }
@@ -30,26 +34,27 @@ pub fn shows_no_answer(equation: Equation, derivation: Derivation) -> Bool {
   factors.any(factor => not factor.is_zero())
 }
 
-// The substances whose coefficients can be chosen, and a law that ties each of the others to them.
+// The typed substances whose coefficients can be chosen, and a law that ties each of the others to
+// them.
 pub data Ties { is_free: List<Bool>, derivations: List<Derivation> }
 
-pub fn shows_only_answer(balance: Balance, ties: Ties) -> Bool {
-  claim if result {
-    meaning.is_only_answer(balance.equation, balance.coefficients)
+pub fn shows_only_answer(equation: Equation, amounts: [Int], ties: Ties) -> Bool {
+  claim if result and is_answer(equation, amounts) and is_lowest(amounts) {
+    meaning.is_only_answer(equation, amounts)
   }
 
   free = ties.is_free.find(true) else return false
   if ties.is_free.find_last_where(is_free => is_free) != free { return false }
-  if not ties_the_rest(balance.equation, ties) { return false }
+  if not ties_the_rest(equation, ties) { return false }
   prove every mixture: Mixture {
-    if is_answer(balance.equation, mixture.amounts) {
-      is_multiple(mixture.amounts, balance.coefficients)
+    if is_answer(equation, amounts)
+        and is_lowest(amounts)
+        and is_answer(equation, mixture.amounts) {
+      is_multiple(mixture.amounts, amounts)
     }
   } by {
-    one_free_is_proportional(
-      balance.equation, ties.is_free, free, mixture.amounts, balance.coefficients,
-    )
-    proportional_is_multiple(mixture.amounts, balance.coefficients, free)
+    one_free_is_proportional(equation, ties.is_free, free, mixture.amounts, amounts)
+    proportional_is_multiple(mixture.amounts, amounts, free)
   }
 
   true
@@ -108,8 +113,8 @@ fn each_varies_alone(equation: Equation, is_free: [Bool], basis: [Blend]) -> Boo
 fn is_positive_balance(equation: Equation, blend: Blend) -> Bool {
   claim if result { is_answer(equation, mixture_of(blend, equation).amounts) }
 
-  for at in 0..equation.substances.size {
-    if blends.sign_in(blend, at) <= 0 { return false }
+  for at, substance in equation.substances {
+    if blends.sign_in(blend, at) <= 0 and not substance.is_optional { return false }
   }
 
   blends.all_balance(equation, [blend])
@@ -121,6 +126,10 @@ fn ties_the_rest(equation: Equation, ties: Ties) -> Bool {
   }
 
   if ties.is_free.size != equation.substances.size { return false }
+  for at, substance in equation.substances {
+    if ties.is_free[at] and substance.is_optional { return false }
+  }
+
   var is_tied = copy ties.is_free
   for derivation in ties.derivations {
     invariant every mixture: Mixture {

@@ -12,16 +12,21 @@ fn ties(is_free: [Bool], derivations: [Str]) -> Ties {
 }
 
 test "an answer is the only one if every other substance is tied to one" {
-  water = Balance.checked(equations.parse("H2 + O2 -> H2O"), [2, 1, 2])
-  expect shows_only_answer(water, ties([false, false, true], ["H:1", "O:1"]))
-  expect not shows_only_answer(water, ties([false, false, true], ["H:1"]))
-  expect not shows_only_answer(water, ties([false, false, true], ["H:1", "H:2"]))
-  expect not shows_only_answer(water, ties([false, true], ["H:1", "O:1"]))
+  water = equations.parse("H2 + O2 -> H2O")
+  expect shows_only_answer(water, [2, 1, 2], ties([false, false, true], ["H:1", "O:1"]))
+  expect not shows_only_answer(water, [2, 1, 2], ties([false, false, true], ["H:1"]))
+  expect not shows_only_answer(water, [2, 1, 2], ties([false, false, true], ["H:1", "H:2"]))
+  expect not shows_only_answer(water, [2, 1, 2], ties([false, true], ["H:1", "O:1"]))
 
-  carbon = Balance.checked(equations.parse("C + O2 -> CO + CO2"), [3, 2, 2, 1])
-  expect not shows_only_answer(carbon, ties([false, false, true, true], ["C:1", "O:1"]))
+  carbon = equations.parse("C + O2 -> CO + CO2")
   expect not shows_only_answer(
     carbon,
+    [3, 2, 2, 1],
+    ties([false, false, true, true], ["C:1", "O:1"]),
+  )
+  expect not shows_only_answer(
+    carbon,
+    [3, 2, 2, 1],
     ties([false, false, false, true], ["C:1", "O:1", "C:1 O:-1"]),
   )
 }
@@ -52,4 +57,17 @@ test "a balance can't be counted twice, and a mixture that doesn't balance can't
 test "an equation is hopeless only if no substance is free" {
   expect shows_hopeless(equations.parse("H2O -> H2O2"), ties([false, false], ["H:1 O:-1", "H:1"]))
   expect not shows_hopeless(equations.parse("H2 -> H"), ties([false, each(true, false)], ["H:1"]))
+}
+
+test "a law doesn't rule out an answer if an optional substance comes into it" {
+  iron = equations.parse("Fe^3+ -> Fe^2+")
+  expect shows_no_answer(iron, weights("charge:1 Fe:-2"))
+  expect shows_no_answer(iron.labelled(:basic), weights("charge:1 Fe:-2 O:2 H:-1"))
+  expect not shows_no_answer(iron.labelled(each(:acidic, :half)), weights("charge:1 Fe:-2"))
+}
+
+test "an optional substance has to be tied too" {
+  iron = equations.parse("Fe^2+ -> Fe^3+").labelled(:half)
+  expect shows_only_answer(iron, [1, 1, -1], ties([false, true, false], ["Fe:1", "charge:1"]))
+  expect not shows_only_answer(iron, [1, 1, -1], ties([false, true, false], ["Fe:1"]))
 }

@@ -22,8 +22,9 @@ pub type Trace = List<Fraction>
 // any value, and the rows then give the others.
 pub type System { column_count: Size, rows: List<Row> }
 
-// Each row of the matrix has an entry for each column.
-pub fn System.reduce(matrix: [List<Int>], column_count: Size) -> System {
+// Each row of the matrix has an entry for each column. None of the `preferred` columns is left
+// free, unless it's a mixture of the other preferred ones.
+pub fn System.reduce(matrix: [List<Int>], column_count: Size, preferred: [Size] = []) -> System {
   var system = System { column_count, rows: [] }
   for at, numbers in matrix {
     trace = List.filled_by(matrix.size, other => if other == at { 1 } else { 0 })
@@ -31,7 +32,8 @@ pub fn System.reduce(matrix: [List<Int>], column_count: Size) -> System {
     for row in system.rows { entries = row.eliminate_from(entries) }
 
     // If nothing is left, this row follows from the earlier ones.
-    pivot = entries[..column_count].find_where(entry => not entry.is_zero()) else continue
+    first = entries[..column_count].find_where(entry => not entry.is_zero()) else continue
+    pivot = preferred.first_where(column => not entries[column].is_zero()) else first
     system.add_row(pivot, entries)
   }
 

@@ -76,3 +76,9 @@ test "the search ends with a solution, or with a reason that there's none" (
     }
   }
 }
+
+test "a preferred column isn't left free" {
+  matrix: List<List<Int>> = [[1, -1, 0, 0], [0, 1, 1, 2], [1, 0, 0, 1]]
+  expect System.reduce(matrix, 4).free_columns() == [false, false, false, true]
+  expect System.reduce(matrix, 4, preferred: [2, 3]).free_columns() == [false, true, false, false]
+}

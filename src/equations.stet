@@ -89,6 +89,11 @@ pub fn Substance.amount(self, quantity: Quantity) -> Int {
 
 pub fn Equation.positions(self) -> List<Size> { List.filled_by(@substances.size, at => Size(at)) }
 
+// Says for each substance whether it needs a positive amount.
+pub fn Equation.required(self) -> List<Bool> {
+  @substances.map(substance => not substance.is_optional)
+}
+
 pub spec fn Equation.involves(self, quantity: Quantity) -> Bool {
   :atoms(symbol) = quantity else return true
   any substance in @substances { substance.formula.atoms.has(symbol) }

@@ -6,27 +6,34 @@ import ./fractions { Fraction }
 // How many combinations of small values to try. More would only give prettier examples.
 const search_budget = 1000
 
-// Returns different positive solutions, each in its smallest whole numbers, with the least total
-// first. There are at least three, unless some are left out because they don't fit in an Int.
+// Returns different solutions that are positive in the `wanted` columns, each in its smallest whole
+// numbers, with the least total size first. There are at least three, unless some are left out
+// because they don't fit in an Int.
 //
-// `seek_positive` must have succeeded for all of the system's columns.
-pub fn small_solutions(system: System) -> List<List<Int>> {
+// `seek_positive` must have succeeded for those columns.
+pub fn small_solutions(system: System, wanted: [Bool]) -> List<List<Int>> {
   require system.freedom() >= 2
 
   var solutions = small_combinations(system.freedom()).map(values => system.solution(values))
   for free_column in 0..2 {
-    if nudged_solution(system, free_column) is some(solution) { solutions.push(solution) }
+    if nudged_solution(system, wanted, free_column) is some(solution) { solutions.push(solution) }
   }
 
   var found = solutions
-    .filter(solution => is_positive(solution))
+    .filter(solution => is_positive(solution, wanted))
     .filter_map(solution => fractions.smallest_whole_numbers(solution))
-  found.sort_by(numbers => (numbers.sum(number => i128(number)), numbers[..]))
+  found.sort_by(numbers => (numbers.sum(number => i128(number).abs()), numbers[..]))
   found.dedup()
   found
 }
 
-fn is_positive(solution: [Fraction]) -> Bool { solution.all(value => value.is_positive()) }
+fn is_positive(solution: [Fraction], wanted: [Bool]) -> Bool {
+  for column, value in solution {
+    if wanted[column] and not value.is_positive() { return false }
+  }
+
+  true
+}
 
 // Returns every list of `size` numbers from 1 up to the most that the budget allows.
 fn small_combinations(size: Int) -> List<List<Int>> {
@@ -39,12 +46,12 @@ fn small_combinations(size: Int) -> List<List<Int>> {
 
 // The small combinations may all miss a narrow range of positive solutions. But equal free values
 // give one, and so does raising one of them by a small enough fraction.
-fn nudged_solution(system: System, free_column: Int) -> List<Fraction>? {
+fn nudged_solution(system: System, wanted: [Bool], free_column: Int) -> List<Fraction>? {
   for doublings in 0..63 {
     var values = List.filled(system.freedom(), 1 << doublings)
     values[free_column] += 1
     solution = system.solution(values)
-    if is_positive(solution) { return solution }
+    if is_positive(solution, wanted) { return solution }
   }
 
   none

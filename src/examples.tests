@@ -1,8 +1,9 @@
 fn solutions_of(matrix: List<List<Int>>) -> List<List<Int>> {
   column_count = matrix[0].size
   var system = System.reduce(matrix, column_count)
-  expect system.seek_positive(List.filled(column_count, true)) == :found
-  small_solutions(system)
+  wanted = List.filled(column_count, true)
+  expect system.seek_positive(wanted) == :found
+  small_solutions(system, wanted)
 }
 
 test "the smallest come first, and none is a multiple of another" {

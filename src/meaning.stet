@@ -49,9 +49,12 @@ pub spec fn divides_all(factor: Int, numbers: [Int]) -> Bool {
   factor > 0 and every number in numbers { number % factor == 0 }
 }
 
-// Whether a student who wrote these coefficients would be right, if not in lowest terms.
+// Whether a student who wrote these coefficients would be right, if not in lowest terms. An
+// optional substance may be on either side, or left out.
 pub spec fn is_answer(equation: Equation, coefficients: [Int]) -> Bool {
-  is_balanced(equation, coefficients) and every coefficient in coefficients { coefficient > 0 }
+  is_balanced(equation, coefficients) and every at, coefficient in coefficients {
+    coefficient > 0 or equation.substances[at].is_optional
+  }
 }
 
 pub spec fn has_no_answer(equation: Equation) -> Bool {

@@ -1,5 +1,6 @@
 // Decides what the key should say about an equation.
 import ./audit
+import ./completion
 import ./conservation
 import ./elimination { System, Trace }
 import ./equations { Equation }
@@ -23,7 +24,7 @@ pub fn solve(equation: Equation) -> Verdict {
   claim if succeeds { is_true(result, equation) }
 
   var system = conservation.system_for(equation)
-  if system.seek_positive(List.filled(equation.substances.size, true)) is :blocked(_, trace) {
+  if system.seek_positive(equation.required()) is :blocked(_, trace) {
     return checked_impossible(equation, system, trace)
   }
 
@@ -66,10 +67,9 @@ pub spec fn is_sound(repair: Repair, equation: Equation) -> Bool {
 fn checked_single(equation: Equation, system: System) -> Verdict {
   claim if succeeds { is_true(result, equation) }
 
-  coefficients =
-    fractions.smallest_whole_numbers(system.solution([1])) else fail Rejection.too_large
-  balance = Balance.checked(equation, coefficients)
-  if not audit.shows_only_answer(balance, conservation.ties(equation, system)) {
+  amounts = fractions.smallest_whole_numbers(system.solution([1])) else fail Rejection.too_large
+  balance = completion.checked(equation, amounts)
+  if not audit.shows_only_answer(equation, amounts, conservation.ties(equation, system)) {
     fail Rejection.wrong
   }
 
@@ -93,9 +93,9 @@ fn checked_examples(equation: Equation, system: System) -> List<Balance> {
   claim if succeeds { are_different_examples(result, equation) }
 
   var balances = List<Balance>()
-  for coefficients in examples.small_solutions(system) {
-    if balances.any(earlier => earlier.coefficients == coefficients) { fail Rejection.wrong }
-    balance = Balance.checked(equation, coefficients) catch :too_large { continue }
+  for amounts in examples.small_solutions(system, equation.required()) {
+    balance = completion.checked(equation, amounts) catch :too_large { continue }
+    if balances.has(balance) { fail Rejection.wrong }
     balances.push(balance)
     if balances.size == example_count { break }
   }

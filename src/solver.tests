@@ -1,4 +1,6 @@
 import ./fractions { Fraction, Fractions }
+import ./labels { Label }
+import ./layout
 
 fn verdict(line: Str) -> Verdict { solve(equations.parse(line)) }
 
@@ -46,6 +48,47 @@ test "coefficients or totals beyond 64 bits are refused" {
 
 test "several balances are still reported if their examples are too large" {
   expect verdict("H4294967297 + C -> H4294967296 + C") is :several(2, shown) and shown.is_empty()
+}
+
+// Returns the one answer, or else the examples.
+fn completions(line: Str, label: Label) -> List<Text> {
+  balances: List<Balance> = match solve(equations.parse(line).labelled(label)) {
+    :single(balance) => [balance]
+    :several(_, shown) => shown
+    :impossible(_) => []
+  }
+
+  balances.map(balance => layout.with_tally(balance).cut('\n').0)
+}
+
+test "a skeleton is completed with what its label allows" {
+  expect completions("MnO4^- + Fe^2+ -> Mn^2+ + Fe^3+", :acidic)
+    == ["MnO4^- + 5 Fe^2+ + 8 H^+ -> Mn^2+ + 5 Fe^3+ + 4 H2O"]
+  expect completions("Cl2 -> Cl^- + ClO3^-", :basic)
+    == ["3 Cl2 + 6 OH^- -> 5 Cl^- + ClO3^- + 3 H2O"]
+  expect completions("H2 + O2 -> H2O", :acidic) == ["2 H2 + O2 -> 2 H2O"]
+}
+
+test "each substance that may be added counts once among the independent balances" {
+  expect solve(equations.parse("MnO4^- + H2O2 -> Mn^2+ + O2").labelled(:acidic)) is :several(2, _)
+  expect solve(equations.parse("Cu + Ag^+ -> Cu^2+ + Ag").labelled(:half)) is :several(2, _)
+}
+
+test "examples may differ in what's added and where, which counts toward their size" {
+  expect completions("Cu + Ag^+ -> Cu^2+ + Ag", :half) == [
+    "Cu + Ag^+ -> Cu^2+ + Ag + e^-",
+    "Cu + 2 Ag^+ -> Cu^2+ + 2 Ag",
+    "Cu + 3 Ag^+ + e^- -> Cu^2+ + 3 Ag",
+  ]
+}
+
+test "what's added is in lowest terms too, and within 64 bits" {
+  expect completions("Fe -> FeH", :basic_half) == ["Fe + H2O + e^- -> FeH + OH^-"]
+  expect completions("H2O2 -> O2", :acidic) == ["2 H2O2 -> O2 + 2 H2O"]
+  expect completions("Fe -> Fe^9223372036854775807+", :half)
+    == ["Fe -> Fe^9223372036854775807+ + 9223372036854775807 e^-"]
+  expect completions("Fe^- -> Fe^9223372036854775807+", :half) fails :too_large
+  expect completions("Fe^9223372036854775807+ -> Fe^-", :half) fails :too_large
 }
 
 test "a mistake in the arithmetic is caught by the recount" {
