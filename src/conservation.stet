@@ -16,8 +16,7 @@ pub fn system_for(equation: Equation) -> System {
     if substance.side is :left { amount } else { -amount }
   }))
 
-  optional = equation.positions().filter(at => equation.substances[at].is_optional)
-  System.reduce(matrix, equation.substances.size, preferred: optional)
+  System.reduce(matrix, equation.substances.size, preferred: equation.optional_positions())
 }
 
 // Says which quantities a row of the equation's system was made from.

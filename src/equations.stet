@@ -89,6 +89,10 @@ pub fn Substance.amount(self, quantity: Quantity) -> Int {
 
 pub fn Equation.positions(self) -> List<Size> { List.filled_by(@substances.size, at => Size(at)) }
 
+pub fn Equation.optional_positions(self) -> List<Size> {
+  @positions().filter(at => @substances[at].is_optional)
+}
+
 // Says for each substance whether it needs a positive amount.
 pub fn Equation.required(self) -> List<Bool> {
   @substances.map(substance => not substance.is_optional)

@@ -49,12 +49,15 @@ pub spec fn divides_all(factor: Int, numbers: [Int]) -> Bool {
   factor > 0 and every number in numbers { number % factor == 0 }
 }
 
+pub spec fn is_typed(equation: Equation, at: Int) -> Bool {
+  equation.substances.get(at) is some(substance) and not substance.is_optional
+}
+
 // Whether a student who wrote these coefficients would be right, if not in lowest terms. An
 // optional substance may be on either side, or left out.
 pub spec fn is_answer(equation: Equation, coefficients: [Int]) -> Bool {
-  is_balanced(equation, coefficients) and every at, coefficient in coefficients {
-    coefficient > 0 or equation.substances[at].is_optional
-  }
+  is_balanced(equation, coefficients)
+    and every at, coefficient in coefficients { coefficient > 0 or not is_typed(equation, at) }
 }
 
 pub spec fn has_no_answer(equation: Equation) -> Bool {
@@ -143,26 +146,42 @@ pub spec fn is_hopeless(equation: Equation) -> Bool {
   }
 }
 
-// With these substances dropped and switched, something is left, and it has an answer.
+// With these typed substances dropped and switched, a typed one is left, and it has an answer.
 pub spec fn change_works(equation: Equation, dropped: [Size], switched: [Size]) -> Bool {
-  every at in dropped { at < equation.substances.size and not switched.has(at) }
-    and every at in switched { at < equation.substances.size }
+  every at in dropped { is_typed(equation, at) and not switched.has(at) }
+    and every at in switched { is_typed(equation, at) }
     and any mixture: Mixture {
-      is_balanced(equation, mixture.amounts) and follows_change(mixture.amounts, dropped, switched)
+      is_balanced(equation, mixture.amounts)
+        and follows_change(equation, mixture.amounts, dropped, switched)
     }
 }
 
-pub spec fn follows_change(amounts: [Int], dropped: [Size], switched: [Size]) -> Bool {
-  any amount in amounts { amount != 0 } and every at, amount in amounts {
-    if dropped.has(at) { amount == 0 } else if switched.has(at) { amount < 0 } else { amount > 0 }
-  }
+pub spec fn follows_change(
+  equation: Equation,
+  amounts: [Int],
+  dropped: [Size],
+  switched: [Size],
+) -> Bool {
+  any at, amount in amounts { amount != 0 and is_typed(equation, at) }
+    and every at, amount in amounts {
+      if is_typed(equation, at) {
+        if dropped.has(at) {
+          amount == 0
+        } else if switched.has(at) {
+          amount < 0
+        } else {
+          amount > 0
+        }
+      }
+    }
 }
 
 // No balance can use any of these substances on the side where it was written, short of switching
-// one that the change doesn't.
+// a typed one that the change doesn't.
 pub spec fn change_is_needed(equation: Equation, dropped: [Size], switched: [Size]) -> Bool {
   every mixture: Mixture {
-    if is_balanced(equation, mixture.amounts) and switches_only(mixture.amounts, switched) {
+    if is_balanced(equation, mixture.amounts)
+        and switches_only(equation, mixture.amounts, switched) {
       every at, amount in mixture.amounts {
         if dropped.has(at) or switched.has(at) { amount <= 0 }
       }
@@ -170,6 +189,8 @@ pub spec fn change_is_needed(equation: Equation, dropped: [Size], switched: [Siz
   }
 }
 
-pub spec fn switches_only(amounts: [Int], switched: [Size]) -> Bool {
-  every at, amount in amounts { amount >= 0 or switched.has(at) }
+pub spec fn switches_only(equation: Equation, amounts: [Int], switched: [Size]) -> Bool {
+  every at, amount in amounts {
+    amount >= 0 or switched.has(at) or not is_typed(equation, at)
+  }
 }

@@ -21,13 +21,15 @@ pub fn shows_change_works(
 ) -> Bool {
   claim if result { meaning.change_works(equation, dropped, switched) }
 
-  size = equation.substances.size
-  if dropped.any(at => at >= size or switched.has(at)) or switched.any(at => at >= size) {
+  if (dropped + switched).any(at => equation.substances.get(at)?.is_optional != false) {
     return false
   }
 
+  if dropped.any(at => switched.has(at)) { return false }
+
   var is_anything_left = false
-  for at in 0..size {
+  for at, substance in equation.substances {
+    if substance.is_optional { continue }
     sign = blends.sign_in(balance, at)
     follows = if dropped.has(at) {
       sign == 0
@@ -42,7 +44,7 @@ pub fn shows_change_works(
   }
 
   prove if is_anything_left {
-    meaning.follows_change(mixture_of(balance, equation).amounts, dropped, switched)
+    meaning.follows_change(equation, mixture_of(balance, equation).amounts, dropped, switched)
   }
 
   is_anything_left and blends.all_balance(equation, [balance])
@@ -70,7 +72,8 @@ pub fn shows_change_needed(
 
 spec fn cannot_stay(equation: Equation, at: Size, switched: [Size]) -> Bool {
   every mixture: Mixture {
-    if is_balanced(equation, mixture.amounts) and switches_only(mixture.amounts, switched) {
+    if is_balanced(equation, mixture.amounts)
+        and switches_only(equation, mixture.amounts, switched) {
       (mixture.amounts.get(at) else 0) <= 0
     }
   }
@@ -88,7 +91,8 @@ fn shows_cannot_stay(
   ruled_out(equation, [derivation], others).get(at) == true
 }
 
-// Marks substances that no balance can use, if only those in `switched` may switch sides.
+// Marks substances that no balance can use, if the only typed ones that may switch sides are in
+// `switched`.
 fn ruled_out(equation: Equation, derivations: [Derivation], switched: [Size]) -> List<Bool> {
   claim result.size == equation.substances.size
   claim are_unusable(equation, result, switched)
@@ -98,10 +102,11 @@ fn ruled_out(equation: Equation, derivations: [Derivation], switched: [Size]) ->
     invariant are_unusable(equation, is_unusable, switched)
 
     factors = laws.derive(equation, derivation)
-    if not is_one_signed(factors, is_unusable, switched) { continue }
+    if not is_one_signed(equation, factors, is_unusable, switched) { continue }
     marked = List.filled_by(factors.size, at => is_unusable[at] or not factors[at].is_zero())
     prove every mixture: Mixture {
-      if is_balanced(equation, mixture.amounts) and switches_only(mixture.amounts, switched) {
+      if is_balanced(equation, mixture.amounts)
+          and switches_only(equation, mixture.amounts, switched) {
         is_zero_at(mixture.amounts, marked)
       }
     } by {
@@ -116,24 +121,32 @@ fn ruled_out(equation: Equation, derivations: [Derivation], switched: [Size]) ->
 
 spec fn are_unusable(equation: Equation, is_marked: [Bool], switched: [Size]) -> Bool {
   every mixture: Mixture {
-    if is_balanced(equation, mixture.amounts) and switches_only(mixture.amounts, switched) {
+    if is_balanced(equation, mixture.amounts)
+        and switches_only(equation, mixture.amounts, switched) {
       is_zero_at(mixture.amounts, is_marked)
     }
   }
 }
 
 // Whether no term of the law's sum can be negative. They add up to 0, so they must then all be 0.
-fn is_one_signed(factors: [Integer], is_unusable: [Bool], switched: [Size]) -> Bool {
-  require factors.size == is_unusable.size
+fn is_one_signed(
+  equation: Equation,
+  factors: [Integer],
+  is_unusable: [Bool],
+  switched: [Size],
+) -> Bool {
+  require factors.size == is_unusable.size, factors.size == equation.substances.size
   claim if result {
     every at, factor in factors {
-      is_unusable[at] or factor.value() == 0 or (factor.value() > 0 and not switched.has(at))
+      is_unusable[at]
+        or factor.value() == 0
+        or (factor.value() > 0 and not switched.has(at) and meaning.is_typed(equation, at))
     }
   }
 
   for at, factor in factors {
     if is_unusable[at] or factor.is_zero() { continue }
-    if factor.sign() < 0 or switched.has(at) { return false }
+    if factor.sign() < 0 or switched.has(at) or equation.substances[at].is_optional { return false }
   }
 
   true

@@ -1,4 +1,5 @@
-// Works out which substances stop an equation from balancing.
+// Works out which typed substances stop an equation from balancing. Throughout, an optional one may
+// be on either side or left out.
 import ./conservation
 import ./elimination { System }
 import ./equations { Equation }
@@ -22,14 +23,13 @@ pub fn for_equation(equation: Equation) -> List<Proposal> {
 fn by_dropping(equation: Equation) -> Proposal? {
   everything = equation.positions()
   var kept = copy everything, for_dropping = List<Derivation>()
-  while not kept.is_empty() {
+  while kept.any(at => not equation.substances[at].is_optional) {
     remainder = Equation { substances: kept.map(at => equation.substances[at]) }
     var system = conservation.system_for(remainder)
-    :blocked(columns, trace) = system.seek_positive(List.filled(kept.size, true))
-      else return Proposal {
-        repair: Repair { dropped: everything.filter(at => not kept.has(at)) },
-        grounds: Grounds { balance: conservation.found_balance(system, kept), for_dropping },
-      }
+    :blocked(columns, trace) = system.seek_positive(remainder.required()) else return Proposal {
+      repair: Repair { dropped: everything.filter(at => not kept.has(at)) },
+      grounds: Grounds { balance: conservation.found_balance(system, kept), for_dropping },
+    }
 
     // Positive multiples of these add up to 0, so unless one is negative, they're all 0.
     blocked = columns.map(column => kept[column])
@@ -48,8 +48,9 @@ fn by_dropping(equation: Equation) -> Proposal? {
 fn by_switching(equation: Equation) -> List<Proposal> {
   var traced = conservation.system_for(equation)
   var system = traced.without_traces()
-  dropped = equation.positions().filter(at => system.is_always_zero(at))
-  movable = equation.positions().filter(at => not dropped.has(at))
+  typed = equation.positions().filter(at => not equation.substances[at].is_optional)
+  dropped = typed.filter(at => system.is_always_zero(at))
+  movable = typed.filter(at => not dropped.has(at))
 
   var choices = List<List<Size>>()
   for start in 0..movable.size {
@@ -80,7 +81,9 @@ fn forced_switches(edit system: System, order: [Size], substance_count: Size) ->
 
 // Repeats the searches that decided a repair, this time with traces.
 fn grounds_for_switching(equation: Equation, edit system: System, repair: Repair) -> Grounds {
-  stays = equation.positions().map(at => not repair.dropped.has(at) and not repair.switched.has(at))
+  var stays = equation.required()
+  for at in repair.dropped + repair.switched { stays[at] = false }
+
   for_dropping = repair.dropped.map(at => law_against(equation, edit system, stays, at))
   for_switching = repair.switched.map(at => law_against(equation, edit system, stays, at))
   _ = system.seek_positive(stays)

@@ -35,3 +35,18 @@ test "nothing is switched if that can't help" {
   expect switched("H2 + O2 + N2 -> H2O").is_empty()
   expect switched("H2O -> H2O2").is_empty()
 }
+
+fn in_acid(line: Str) -> List<Repair> {
+  for_equation(equations.parse(line).labelled(:acidic)).map(proposal => proposal.repair)
+}
+
+test "only typed substances are changed, allowing for what may be added" {
+  expect in_acid("Zn + NO3^- + Na^+ -> Zn^2+ + NH4^+") == [Repair { dropped: [2] }]
+  expect in_acid("Cu + Ag^+ + Ar -> Cu^2+ + Ag") == [Repair { dropped: [2] }]
+  expect in_acid("MnO4^- + Fe^2+ + H2O -> Mn^2+ + Fe^3+") == [Repair { dropped: [], switched: [2] }]
+  expect in_acid("MnO4^- -> Mn^2+").is_empty()
+}
+
+test "a change may leave a side with only what's added" {
+  expect in_acid("H2 -> O2").map(repair => repair.switched) == [[1], [0]]
+}
