@@ -1,4 +1,4 @@
-// Reads an unbalanced equation, such as "Fe + O2 -> Fe2O3".
+// Reads an unbalanced equation, such as "Fe + O2 -> Fe2O3" or "Zn -> Zn^2+ (half)".
 import scan { Scanner }
 import ./formulas { Formula }
 import ./labels { Label }
@@ -30,13 +30,16 @@ pub type Quantity = atoms(symbol: Text) | charge
 const arrows: List<Text> = ["->", "→", "="]
 
 pub fn parse(line: Str) -> Equation {
-  var input = scan.new(line), substances = List<Substance>()
+  // The label comes off first, so that it can't change how a slip is reported.
+  (text, ending) = labels.split(line)
+  var input = scan.new(text), substances = List<Substance>()
   read_side(edit input, :left, edit substances)
   if not eat_arrow(edit input) { fail unexpected(input, "+ or ->") }
 
   read_side(edit input, :right, edit substances)
   if not input.is_at_end() { fail unexpected(input, "+ or the end of the equation") }
-  Equation { substances }
+  typed = Equation { substances }
+  if ending is some(label) { typed.labelled(label) } else { typed }
 }
 
 fn read_side(edit input: Scanner, side: Side, edit substances: List<Substance>) {

@@ -56,3 +56,35 @@ test "a label's substances follow the typed ones, and replace another label's" {
   expect equation.substances.map(substance => "{substance.formula.text} {substance.is_optional}")
     == ["HOH false", "O2 false", "H^+ true", "e^- true"]
 }
+
+test "a label is read at the end, after one or more spaces" {
+  label = each(Label.all)
+  line = each("Zn -> Zn^2+", "H2O(l) = H2O (g)")
+  expect parse("{line}{each(" ", "   ")}{label.text}{each("", " ")}") == parse(line).labelled(label)
+  expect parse(line).label is none
+}
+
+test "any other spelling or place of a label is refused" {
+  ending = each(
+    "(neutral)",
+    "(Acidic)",
+    "(half acidic)",
+    "(acidic  half)",
+    "( half)",
+    "[half]",
+    "half",
+    "(acidic) (half)",
+    "(half).",
+    "(half) + e^-",
+  )
+  expect refusal("Zn -> Zn^2+ {ending}") == "13: expected + or the end of the equation"
+  expect refusal("Zn -> Zn^2+(half)") == "12: expected + or the end of the equation"
+  expect refusal("Zn (half) -> Zn^2+") == "4: expected + or ->"
+  expect refusal(" (half)") == "3: expected an element, such as H or Cl"
+}
+
+test "a label doesn't change a slip's reason or column" {
+  whole = "[Fe(CN)6]^4-(aq) + CuSO4*5H2O -> Cu2[Fe(CN)6] (s) + Ag+ + Cl-"
+  line = whole[..each(1..=whole.size)].trim_end()
+  expect refusal("{line}  {each(Label.all).text}") == refusal(line)
+}

@@ -19,6 +19,16 @@ pub table Label | text: Str       | additions: [Addition] {
   basic_half    | "(basic half)"  | [:hydroxide, :water, :electron]
 }
 
+// Takes a label off the end of the line, with the spaces around it.
+pub fn split(line: Str) -> (Str, Label?) {
+  for label in Label.all {
+    before = line.trim_end().strip_suffix(label.text) else continue
+    if before.ends_with(" ") and not before.is_blank() { return (before.trim_end(), label) }
+  }
+
+  (line, none)
+}
+
 // Returns what may be added to an equation that has these formulas, in the order that it's printed.
 pub fn Label.addable(self, typed: [Formula]) -> List<Formula> {
   has_states = typed.any(formula => formula.has_state())
