@@ -110,7 +110,7 @@ fn each_varies_alone(equation: Equation, is_free: [Bool], basis: [Blend]) -> Boo
   true
 }
 
-fn is_positive_balance(equation: Equation, blend: Blend) -> Bool {
+pub fn is_positive_balance(equation: Equation, blend: Blend) -> Bool {
   claim if result { is_answer(equation, mixture_of(blend, equation).amounts) }
 
   for at, substance in equation.substances {

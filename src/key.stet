@@ -4,6 +4,7 @@ part key_claims
 import printf
 import ./alternatives
 import ./equations { Equation, Quantity, Side, Substance }
+import ./labels
 import ./layout { with_tally }
 import ./recount { Balance, Rejection }
 import ./repairs { Repair }
@@ -53,8 +54,12 @@ fn entry_for(line: Str, line_number: Int) -> Entry {
     return Entry { text: "Not understood: line {line_number}, column {e.column}: {e.message}." }
   }
 
-  verdict = solver.solve(equation) catch rejection { return Entry { text: refusal(rejection) } }
-  Entry { text: explanation(equation, verdict), is_answered: verdict is :single(_) }
+  {
+    verdict = solver.solve(equation)
+    Entry { text: explanation(equation, verdict), is_answered: verdict is :single(_) }
+  } catch rejection {
+    Entry { text: refusal(rejection) }
+  }
 }
 
 table refusal(rejection: Rejection) -> Str {
@@ -63,7 +68,7 @@ table refusal(rejection: Rejection) -> Str {
 }
 
 fn explanation(equation: Equation, verdict: Verdict) -> Text {
-  claim reports(result, verdict)
+  claim if succeeds { reports(result, verdict) }
 
   match verdict {
     :single(balance) => "Balanced: {with_tally(balance)}"
@@ -93,7 +98,7 @@ fn several_answers(independent: Int, examples: [Balance]) -> Text {
 }
 
 fn no_answer(equation: Equation, options: [Repair]) -> Text {
-  claim result.starts_with("Can't be balanced as written.\n")
+  claim if succeeds { result.starts_with("Can't be balanced as written.\n") }
 
   var text = "Can't be balanced as written.\n"
   for at, repair in alternatives.without_repeats(equation, options) {
@@ -109,7 +114,14 @@ fn no_answer(equation: Equation, options: [Repair]) -> Text {
     if one_sided_note(equation, quantity) is some(note) { text.add("{note}\n") }
   }
 
+  if half_reaction_note(equation) is some(note) { text.add("{note}\n") }
   text
+}
+
+fn half_reaction_note(equation: Equation) -> Text? {
+  label = try labels.with_half(try equation.label)
+  if not solver.can_be_balanced(equation.labelled(label)) { return none }
+  "As a half-reaction it can be balanced: label it {label.text}."
 }
 
 // An element that's on only one side usually means a typo or a forgotten substance, unless it's in

@@ -154,3 +154,45 @@ test "a damaged equation still gets one entry" (position: u8, damage: Damage, cu
   expect key.equation_count == 1 and not key.text.contains("\x1b")
   expect not key.text.contains("fault in the program")
 }
+
+test "a half-reaction is suggested last, if it has one answer or several, of any size" {
+  expect warning("Fe^2+ -> Fe^3+ (basic)") == """
+    Can't be balanced as written.
+    Every substance would have to drop out, and switching sides wouldn't help.
+    As a half-reaction it can be balanced: label it (basic half).
+    """
+  expect warning("Fe + Cu -> Fe^2+ + Cu^2+ (acidic)") == """
+    Can't be balanced as written.
+    Cu would have to switch to the right side, and Cu^2+ would have to switch to the left side.
+    Or else Fe would have to switch to the right side, and Fe^2+ would have to switch to the left side.
+    As a half-reaction it can be balanced: label it (acidic half).
+    """
+  expect warning("Fe4294967297 -> Fe4294967296^1+ (acidic)").ends_with("label it (acidic half).")
+}
+
+test "a half-reaction isn't suggested if it wouldn't help, or for another label" {
+  entry = warning(
+    each(
+      "Fe^2+ + Ar -> Fe^3+ (acidic)",
+      "Fe^2+ + e^- -> Fe^3+ (basic)",
+      "Fe^2+ + e^- -> Fe^3+ (basic half)",
+      "MnO4^- -> Mn^2+ (half)",
+      "Fe^2+ -> Fe^3+",
+    )
+  )
+  expect entry.starts_with("Can't be balanced as written.") and not entry.contains("half")
+}
+
+test "only an element that may be added to this equation loses its one-sided line" {
+  expect warning("NaOH + Ar -> Na^+ (acidic)") == """
+    Can't be balanced as written.
+    Ar would have to drop out.
+    Ar appears only on the left side, in Ar.
+    """
+  expect warning("Na^+ + OH^- + H2O -> Na (basic half)") == """
+    Can't be balanced as written.
+    OH^- and H2O would have to drop out.
+    O appears only on the left side, in OH^- and H2O.
+    H appears only on the left side, in OH^- and H2O.
+    """
+}

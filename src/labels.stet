@@ -19,6 +19,13 @@ pub table Label | text: Str       | additions: [Addition] {
   basic_half    | "(basic half)"  | [:hydroxide, :water, :electron]
 }
 
+// The label that allows electrons as well, if this one doesn't.
+pub table with_half(label: Label) -> Label? {
+  :acidic                              => :acidic_half
+  :basic                               => :basic_half
+  :half or :acidic_half or :basic_half => none
+}
+
 // Takes a label off the end of the line, with the spaces around it.
 pub fn split(line: Str) -> (Str, Label?) {
   for label in Label.all {

@@ -234,3 +234,32 @@ test "a slip is reported as it is without the label" with scenarios {
     expect run_command("", input: input) == CommandResult { exit_code: 1, stdout, stderr }
   })
 }
+
+test "a half-reaction that lacks half in its label is told so" with scenarios {
+  with_tool(() => {
+    input = """
+      MnO4^- -> Mn^2+ (acidic)
+      MnO4^- -> Mn^2+ (half)
+      MnO4^- + Fe^2+ -> Mn^2+ + Fe^3+
+      """
+    stdout = """
+      1. MnO4^- -> Mn^2+ (acidic)
+         Can't be balanced as written.
+         Every substance would have to drop out, and switching sides wouldn't help.
+         As a half-reaction it can be balanced: label it (acidic half).
+
+      2. MnO4^- -> Mn^2+ (half)
+         Can't be balanced as written.
+         Every substance would have to drop out, and switching sides wouldn't help.
+         O appears only on the left side, in MnO4^-.
+
+      3. MnO4^- + Fe^2+ -> Mn^2+ + Fe^3+
+         Can't be balanced as written.
+         Every substance would have to drop out, and switching sides wouldn't help.
+         O appears only on the left side, in MnO4^-.
+
+      """
+    stderr = "balance: equations that need a look: 3 of 3\n"
+    expect run_command("", input: input) == CommandResult { exit_code: 1, stdout, stderr }
+  })
+}

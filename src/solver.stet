@@ -37,6 +37,24 @@ pub fn solve(equation: Equation) -> Verdict {
   }
 }
 
+// Says whether there's any answer, however large. It fails if the evidence turns out to be wrong.
+pub fn can_be_balanced(equation: Equation) -> Bool {
+  claim if succeeds { result != meaning.has_no_answer(equation) }
+
+  var system = conservation.system_for(equation)
+  if system.seek_positive(equation.required()) is :blocked(_, trace) {
+    if not audit.shows_no_answer(equation, conservation.derivation(equation, trace)) {
+      fail Rejection.wrong
+    }
+
+    return false
+  }
+
+  answer = conservation.found_balance(system, equation.positions())
+  if not audit.is_positive_balance(equation, answer) { fail Rejection.wrong }
+  true
+}
+
 pub spec fn is_true(verdict: Verdict, equation: Equation) -> Bool {
   match verdict {
     :single(balance) => identical(balance.equation, equation)

@@ -163,6 +163,8 @@ test "no single slip in the arithmetic gives a wrong verdict" {
     "SO2 + H2O + O2 -> H2SO3",
     "H2O -> H2O2",
     "H2 + H -> Ar",
+    "Cr2O7^2- -> Cr^3+ (acidic half)",
+    "MnO4^- -> Mn^2+ (basic)",
   )
   right = gist(line)
   expect right != "refused"
@@ -174,6 +176,25 @@ test "no single slip in the arithmetic gives a wrong verdict" {
     with Fractions = edit go { given = gist(line) }
     if go.until_slip >= 0 { break }
     if given == "refused" { refusals += 1 } else { expect given == right }
+    position += 1
+  }
+
+  expect refusals > 0
+}
+
+test "no single slip in the arithmetic changes whether a half-reaction can be balanced" {
+  (line, right) =
+    each(("MnO4^- -> Mn^2+ (acidic half)", true), ("MnO4^- + Ar -> Mn^2+ (acidic half)", false))
+  var refusals = 0, position = 0
+  loop {
+    var go = SlipperyGo { until_slip: position }
+    var given: Bool? = none
+    with Fractions = edit go {
+      given = some(can_be_balanced(equations.parse(line))) catch _ { none }
+    }
+
+    if go.until_slip >= 0 { break }
+    if given is none { refusals += 1 } else { expect given == right }
     position += 1
   }
 
