@@ -1,6 +1,7 @@
 // Compares the solver with a slow model on generated equations. The model uses whole numbers and a
 // different method, and calls none of the program's code.
 import ./equations
+import ./recount { Balance }
 import ./repairs { Repair }
 import ./solver
 
@@ -114,10 +115,13 @@ fn check_repairs(columns: [Column], options: [Repair]) {
   }
 }
 
+fn skeleton(left: [Species], right: [Species]) -> Text {
+  "{left.map(each => each.typed()).join(" + ")} -> {right.map(each => each.typed()).join(" + ")}"
+}
+
 // Returns which kind of verdict it checked.
 fn check_against_model(left: [Species], right: [Species]) -> Text {
-  line =
-    "{left.map(each => each.typed()).join(" + ")} -> {right.map(each => each.typed()).join(" + ")}"
+  line = skeleton(left, right)
   columns = left.map(each => each.column()) + right.map(each => negated(each.column()))
   is_possible = unusable(columns).is_empty()
 
@@ -138,14 +142,18 @@ fn check_against_model(left: [Species], right: [Species]) -> Text {
     :impossible(options) => {
       expect not is_possible
       check_repairs(columns, options)
-      if options.any(repair => not repair.switched.is_empty()) {
-        "switch"
-      } else if options.is_empty() {
-        "hopeless"
-      } else {
-        "drop"
-      }
+      kind_of(options)
     }
+  }
+}
+
+fn kind_of(options: [Repair]) -> Text {
+  if options.any(repair => not repair.switched.is_empty()) {
+    "switch"
+  } else if options.is_empty() {
+    "hopeless"
+  } else {
+    "drop"
   }
 }
 
@@ -172,4 +180,106 @@ test "every equation over six substances gets the model's verdict" {
   }
 
   expect kinds.keys().sorted() == ["drop", "hopeless", "several", "single", "switch"]
+}
+
+table Ending  | text: Str {
+  acidic      | "(acidic)"
+  basic       | "(basic)"
+  half        | "(half)"
+  acidic_half | "(acidic half)"
+  basic_half  | "(basic half)"
+}
+
+fn ion(hydrogen: Subscript, oxygen: Subscript, charge: Charge) -> Species {
+  Species { carbon: 0, hydrogen, oxygen, charge }
+}
+
+fn addable(ending: Ending, typed: [Species]) -> List<Column> {
+  var allowed = List<Species>()
+  if ending.text.contains("acidic") and not typed.has(ion(3, 1, 1)) { allowed.push(ion(1, 0, 1)) }
+  if ending.text.contains("basic") { allowed.push(ion(1, 1, -1)) }
+  if ending != :half { allowed.push(ion(2, 1, 0)) }
+  if ending.text.contains("half") { allowed.push(ion(0, 0, -1)) }
+  allowed
+    .map(each => each.column())
+    .filter(column => not typed.any(each => each.column() == column))
+}
+
+// Returns what's left of each column once the additions have made up all that they can. The typed
+// substances can be completed just when these leftovers balance.
+fn leftovers(columns: [Column], additions: [Column]) -> List<Column> {
+  [first, ..] = additions else return columns
+  at = first.find_where(amount => amount != 0) else panic("no addition follows from the others")
+  rest = (columns + additions[1..]).map(
+    column => List.filled_by(
+      4,
+      quantity => first[at] * column[quantity] - column[at] * first[quantity],
+    )
+  )
+
+  leftovers(rest[..columns.size], rest[columns.size..])
+}
+
+// The typed substances come first on their sides.
+fn typed_coefficients(balance: Balance, left_count: Int, right_count: Int) -> List<Int> {
+  start = balance.equation.substances.count(substance => substance.side is :left)
+  balance.coefficients[..left_count] + balance.coefficients[start..start + right_count]
+}
+
+fn check_completed(left: [Species], right: [Species], ending: Ending) -> Text {
+  columns = leftovers(
+    left.map(each => each.column()) + right.map(each => negated(each.column())),
+    addable(ending, left + right),
+  )
+
+  equation = equations.parse("{skeleton(left, right)} {ending.text}")
+  is_possible = unusable(columns).is_empty()
+  expect solver.can_be_balanced(equation) == is_possible
+
+  match solver.solve(equation) {
+    :single(balance) => {
+      typed = typed_coefficients(balance, left.size, right.size)
+      expect is_possible and basic_balances(columns) == [combined(1, typed, 0, typed)]
+      "single"
+    }
+    :several(independent, examples) => {
+      expect is_possible and independent >= 2 and independent == rank(basic_balances(columns))
+      mixtures = examples.map(example => typed_coefficients(example, left.size, right.size))
+      expect Set.of(mixtures).size == 3
+      for mixture in mixtures {
+        for quantity in 0..4 { expect surplus(columns, mixture, quantity) == 0 }
+      }
+
+      "several"
+    }
+    :impossible(options) => {
+      expect not is_possible
+      expect options.all(repair => (repair.dropped + repair.switched).all(at => at < columns.size))
+      check_repairs(columns, options)
+      kind_of(options)
+    }
+  }
+}
+
+test "generated skeletons get the model's verdict" (left: Terms, right: Terms, ending: Ending) {
+  _ = check_completed(left, right, ending)
+}
+
+// These are seldom generated, and each changes what may be added.
+test "every label gets the model's verdict beside the substances that it could add" {
+  set_time_limit(120s)
+  ending = each(Ending.all)
+  extras = [ion(1, 0, 1), ion(3, 1, 1), ion(1, 1, -1), ion(2, 1, 0), ion(0, 0, -1), ion(2, 0, 0)]
+  var kinds = Set<Text>()
+  for (oxygen, charge) in [(0, 1), (1, 0), (2, -1)] {
+    carbon = Species { carbon: 1, hydrogen: 0, oxygen: 0, charge: 0 }
+    product = Species { ..carbon, oxygen, charge }
+    kinds.add(check_completed([carbon], [product], ending))
+    for extra in extras {
+      kinds.add(check_completed([carbon, extra], [product], ending))
+      kinds.add(check_completed([carbon], [extra, product], ending))
+    }
+  }
+
+  expect kinds.has("single") and kinds.size >= 3
 }
