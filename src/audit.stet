@@ -8,8 +8,8 @@ import ./blends { Blend, mixture_of }
 import ./equations { Equation, Quantity, Side, Substance }
 import ./laws { Derivation }
 import ./meaning {
-  Factor, Mixture, divides_all, fixes_the_rest, is_answer, is_balanced, is_multiple, is_zero_at,
-  true_total, uses_alone, varies_alone,
+  Factor, Mixture, divides_all, fixes_the_rest, is_answer, is_balanced, is_in_lowest_terms,
+  is_multiple, is_typed, is_zero_at, true_total, uses_alone, varies_alone,
 }
 
 // Positive coefficients can't obey a law whose factors are positive or 0, unless they're all 0. An
@@ -39,7 +39,7 @@ pub fn shows_no_answer(equation: Equation, derivation: Derivation) -> Bool {
 pub data Ties { is_free: List<Bool>, derivations: List<Derivation> }
 
 pub fn shows_only_answer(equation: Equation, amounts: [Int], ties: Ties) -> Bool {
-  claim if result and is_answer(equation, amounts) and is_lowest(amounts) {
+  claim if result and is_answer(equation, amounts) and is_in_lowest_terms(amounts) {
     meaning.is_only_answer(equation, amounts)
   }
 
@@ -48,7 +48,7 @@ pub fn shows_only_answer(equation: Equation, amounts: [Int], ties: Ties) -> Bool
   if not ties_the_rest(equation, ties) { return false }
   prove every mixture: Mixture {
     if is_answer(equation, amounts)
-        and is_lowest(amounts)
+        and is_in_lowest_terms(amounts)
         and is_answer(equation, mixture.amounts) {
       is_multiple(mixture.amounts, amounts)
     }
@@ -123,6 +123,10 @@ pub fn is_positive_balance(equation: Equation, blend: Blend) -> Bool {
 fn ties_the_rest(equation: Equation, ties: Ties) -> Bool {
   claim if result {
     ties.is_free.size == equation.substances.size and fixes_the_rest(equation, ties.is_free)
+  }
+
+  claim if result {
+    every at, is_free in ties.is_free { not is_free or is_typed(equation, at) }
   }
 
   if ties.is_free.size != equation.substances.size { return false }

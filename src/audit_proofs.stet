@@ -67,13 +67,12 @@ proof fn one_free_is_proportional(
 }
 
 spec fn is_lowest(coefficients: [Int]) -> Bool {
-  every coefficient in coefficients { 0 < coefficient <= Int.max_value() } and every factor: Int {
-    if factor > 1 { not divides_all(factor, coefficients) }
-  }
+  every coefficient in coefficients { coefficient <= Int.max_value() }
+    and is_in_lowest_terms(coefficients)
 }
 
 proof fn proportional_is_multiple(xs: [Int], lowest: [Int], base: Int) {
-  require is_proportional(xs, lowest, base), is_lowest(lowest), xs[base] > 0
+  require is_proportional(xs, lowest, base), is_lowest(lowest), xs[base] > 0, lowest[base] > 0
   claim is_multiple(xs, lowest)
 
   spec factor = Factor { value: xs[base] / lowest[base] }
@@ -105,7 +104,9 @@ proof fn two_free_differ(equation: Equation, is_free: [Bool], answer: Mixture) {
   require is_answer(equation, answer.amounts), is_free.size == equation.substances.size
   require is_free.count_of(true) >= 2
   require every at in 0..is_free.size {
-    if is_free[at] { varies_alone(equation, is_free, at) }
+    if is_free[at] {
+      is_typed(equation, at) and varies_alone(equation, is_free, at)
+    }
   }
 
   claim meaning.has_different_answers(equation)
@@ -130,6 +131,7 @@ proof fn changed_answer_differs(
 ) {
   require is_answer(equation, answer.amounts), is_balanced(equation, change)
   require 0 <= used < change.size, 0 <= unused < change.size, change[used] != 0, change[unused] == 0
+  require is_typed(equation, unused)
   claim meaning.has_different_answers(equation)
 
   spec times = outweighing(change)

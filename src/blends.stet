@@ -84,7 +84,7 @@ fn conserves(equation: Equation, blend: Blend, quantity: Quantity) -> Bool {
   surplus.is_zero()
 }
 
-spec fn true_surplus(substances: [Substance], amounts: [Int], quantity: Quantity) -> Int {
+pub spec fn true_surplus(substances: [Substance], amounts: [Int], quantity: Quantity) -> Int {
   true_total(substances, amounts, :left, quantity)
     - true_total(substances, amounts, :right, quantity)
 }

@@ -40,9 +40,13 @@ pub spec fn is_balanced(equation: Equation, coefficients: [Int]) -> Bool {
 pub spec fn is_proper(equation: Equation, coefficients: [Int]) -> Bool {
   coefficients.size == equation.substances.size
     and every coefficient in coefficients { coefficient > 0 }
-    and every factor: Int {
-      if factor > 1 { not divides_all(factor, coefficients) }
-    }
+    and is_in_lowest_terms(coefficients)
+}
+
+pub spec fn is_in_lowest_terms(numbers: [Int]) -> Bool {
+  every factor: Int {
+    if factor > 1 { not divides_all(factor, numbers) }
+  }
 }
 
 pub spec fn divides_all(factor: Int, numbers: [Int]) -> Bool {
@@ -58,6 +62,67 @@ pub spec fn is_typed(equation: Equation, at: Int) -> Bool {
 pub spec fn is_answer(equation: Equation, coefficients: [Int]) -> Bool {
   is_balanced(equation, coefficients)
     and every at, coefficient in coefficients { coefficient > 0 or not is_typed(equation, at) }
+}
+
+// These substances and coefficients are how a student would write the mixture: its left side, and
+// then its right.
+pub spec fn is_written_as(
+  equation: Equation,
+  amounts: [Int],
+  substances: [Substance],
+  coefficients: [Int],
+) -> Bool {
+  identical(
+    substances,
+    substances_on(equation.substances, amounts, :left)
+      + substances_on(equation.substances, amounts, :right),
+  )
+    and coefficients
+      == coefficients_on(equation.substances, amounts, :left)
+        + coefficients_on(equation.substances, amounts, :right)
+}
+
+pub spec fn substances_on(substances: [Substance], amounts: [Int], side: Side) -> List<Substance> {
+  substance = substances.last() else return []
+  at = substances.size - 1
+  earlier = substances_on(substances[..at], amounts, side)
+  if amount_on(side, substance, amounts.get(at) else 0) <= 0 { return earlier }
+  earlier + [Substance { side, formula: substance.formula }]
+}
+
+pub spec fn coefficients_on(substances: [Substance], amounts: [Int], side: Side) -> List<Int> {
+  claim result.size == substances_on(substances, amounts, side).size
+
+  substance = substances.last() else return []
+  at = substances.size - 1
+  earlier = coefficients_on(substances[..at], amounts, side)
+  coefficient = amount_on(side, substance, amounts.get(at) else 0)
+  if coefficient <= 0 { earlier } else { earlier + [coefficient] }
+}
+
+pub spec fn amount_on(side: Side, substance: Substance, amount: Int) -> Int {
+  if substance.side == side { amount } else { -amount }
+}
+
+// Every typed substance is where it was typed, and no formula comes more often than it was typed or
+// offered. So anything else is optional, and is on one side at most.
+pub spec fn adds_only_optional(equation: Equation, completed: [Substance]) -> Bool {
+  every formula: Text {
+    times_listed(completed, formula) <= times_listed(equation.substances, formula)
+      and every side: Side {
+        times_typed(completed, formula, side) >= times_typed(equation.substances, formula, side)
+      }
+  }
+}
+
+pub spec fn times_listed(substances: [Substance], formula: Text) -> Int {
+  substances.count(each => each.formula.text == formula)
+}
+
+pub spec fn times_typed(substances: [Substance], formula: Text, side: Side) -> Int {
+  substances.count(
+    each => each.formula.text == formula and each.side == side and not each.is_optional
+  )
 }
 
 pub spec fn has_no_answer(equation: Equation) -> Bool {

@@ -1,12 +1,12 @@
 // Decides what the key should say about an equation.
 import ./audit
-import ./completion
+import ./completion { is_completion }
 import ./conservation
 import ./elimination { System, Trace }
 import ./equations { Equation }
 import ./examples
 import ./fractions
-import ./meaning
+import ./meaning { Mixture }
 import ./recount { Balance, Rejection }
 import ./repair_audit
 import ./repairs { Proposal, Repair }
@@ -57,8 +57,10 @@ pub fn can_be_balanced(equation: Equation) -> Bool {
 
 pub spec fn is_true(verdict: Verdict, equation: Equation) -> Bool {
   match verdict {
-    :single(balance) => identical(balance.equation, equation)
-      and meaning.is_only_answer(equation, balance.coefficients)
+    :single(balance) => any mixture: Mixture {
+      is_completion(balance, equation, mixture.amounts)
+        and meaning.is_only_answer(equation, mixture.amounts)
+    }
     :several(independent, balances) => independent >= 2
       and meaning.has_independent_balances(equation, independent)
       and meaning.has_different_answers(equation)
@@ -72,8 +74,11 @@ pub spec fn is_true(verdict: Verdict, equation: Equation) -> Bool {
 // Every Balance is in lowest terms, so different ones aren't multiples of each other.
 pub spec fn are_different_examples(balances: [Balance], equation: Equation) -> Bool {
   every at, balance in balances {
-    identical(balance.equation, equation)
-      and every earlier in 0..at { balances[earlier].coefficients != balance.coefficients }
+    any mixture: Mixture { is_completion(balance, equation, mixture.amounts) }
+      and every earlier in balances[..at] {
+        earlier.coefficients != balance.coefficients
+          or earlier.equation.substances != balance.equation.substances
+      }
   }
 }
 
@@ -113,7 +118,13 @@ fn checked_examples(equation: Equation, system: System) -> List<Balance> {
   var balances = List<Balance>()
   for amounts in examples.small_solutions(system, equation.required()) {
     balance = completion.checked(equation, amounts) catch :too_large { continue }
-    if balances.has(balance) { fail Rejection.wrong }
+    if balances.any(
+      earlier => earlier.coefficients == balance.coefficients
+        and earlier.equation.substances == balance.equation.substances
+    ) {
+      fail Rejection.wrong
+    }
+
     balances.push(balance)
     if balances.size == example_count { break }
   }
