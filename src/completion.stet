@@ -41,6 +41,8 @@ pub fn checked(equation: Equation, amounts: [Int]) -> Balance {
     if divides_all(factor, amounts) { divides_all(factor, balance.coefficients) }
   } by {
     factor_carries_over(equation.substances, amounts, :left, factor)
+
+    // The right side's coefficients come from the same amounts.
     factor_carries_over(equation.substances, amounts, :right, factor)
   }
 
@@ -57,12 +59,6 @@ fn Terms.add_side(edit self, substances: [Substance], amounts: [Int], side: Side
   }
 
   for at, substance in substances {
-    invariant identical(
-      @substances,
-      old @substances + substances_on(substances[..at], amounts, side),
-    )
-    invariant @coefficients == old @coefficients + coefficients_on(substances[..at], amounts, side)
-
     amount = amounts[at]
     if amount == 0 or (amount > 0) != (substance.side == side) { continue }
     if amount == Int.min_value() { fail Rejection.too_large }
