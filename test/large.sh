@@ -60,3 +60,21 @@ grep -qF '   Ar would have to drop out.' out
 grep -qF 'there are 2 independent balances' out
 grep -qF '   He100Li would have to switch to the left side.' out
 grep -qF "Every substance would have to drop out, and switching sides wouldn't help." out
+
+# Ten thousand skeletons, and then the wide equations above with labels.
+awk 'BEGIN { for (i = 0; i < 10000; i++) print "Cr2O7^2- + C2H5OH -> Cr^3+ + CO2 (acidic)" }' > long
+"$PROGRAM" long > out
+test "$(grep -cF '2 Cr2O7^2- + C2H5OH + 16 H^+ -> 4 Cr^3+ + 2 CO2 + 11 H2O' out)" = 10000
+
+{
+  echo "$(cat wide) (acidic half)"
+  echo "$(cat twice) (basic)"
+  echo "$(chain He Li Be B C N F Ne Na Mg Al Si P S Cl K Ca Sc Ti)^+ (acidic)"
+} > sheet
+code=0
+"$PROGRAM" sheet > out 2> err || code=$?
+test "$code" = 1
+grep -qF 'there are 499 independent balances' out
+test "$(grep -c 'Example' out)" = 3
+test "$(grep -c '^   .*S[0-9]* would have to switch' out)" = 100
+test "$(tail -n 1 out)" = '   As a half-reaction it can be balanced: label it (acidic half).'
