@@ -43,6 +43,37 @@ even a real one such as `I3^-`:
 So `NH4^+`, `Al(OH)4^-` and `C60^-` are fine. Other slips that spell a formula, such as `FeSCN2^+` or
 `CuIISO4`, are counted as typed, and only the tally shows them.
 
+## Redox equations and half-reactions
+
+End an equation with a space and one of these labels, and the program adds what's missing.
+
+| Label | May add |
+|-|-|
+| `(acidic)` | H^+, H2O |
+| `(basic)` | OH^-, H2O |
+| `(half)` | e^- |
+| `(acidic half)` | H^+, H2O, e^- |
+| `(basic half)` | OH^-, H2O, e^- |
+
+    $ echo 'MnO4^- + Fe^2+ -> Mn^2+ + Fe^3+ (acidic)' | out/balance
+    1. MnO4^- + Fe^2+ -> Mn^2+ + Fe^3+ (acidic)
+       Balanced: MnO4^- + 5 Fe^2+ + 8 H^+ -> Mn^2+ + 5 Fe^3+ + 4 H2O
+                 left  right
+         Mn         1      1
+         O          4      4
+         Fe         5      5
+         H          8      8
+         charge   +17    +17
+
+- Each addition goes on the left, goes on the right or is left out. It follows your substances, which
+  stay where you typed them. If any of yours has a state, you get `H^+(aq)`, `OH^-(aq)` and `H2O(l)`.
+- Nothing is added that you've typed already, on either side. That goes by atoms and charge, so `HOH`
+  and `H2O(g)` count as H2O. `H3O^+` counts as H^+ too.
+- Each substance that may be added counts once toward the independent balances. So
+  `Cu + Ag^+ -> Cu^2+ + Ag (half)` has no single answer, and its examples differ in their electrons.
+- "Can't be balanced as written" means that no completion works. If `(acidic half)` would work in
+  place of `(acidic)`, or `(basic half)` in place of `(basic)`, the entry says so.
+
 ## Reading the key
 
 | The entry says | Meaning |
@@ -60,9 +91,10 @@ can't be read or has no equations, and 3 if the key couldn't be written.
 
 Go's math/big does the arithmetic on fractions (src/fractions.go), in a sandbox. The rest is Stet.
 It reads the formulas, chooses each step of the elimination, and looks for a solution in which every
-coefficient is positive. The result isn't trusted. src/recount.stet counts every atom again, from the
-formulas, and src/audit.stet and src/repair_audit.stet check the solver's evidence for its verdict.
-Those three make no calls to Go.
+coefficient is positive. What a label may add is solved for with the rest, but may be negative,
+which puts it on the right, or 0. The result isn't trusted. src/recount.stet counts every atom
+again, from the formulas, and src/audit.stet and src/repair_audit.stet check the solver's evidence
+for its verdict. Those three make no calls to Go.
 
 Ten thousand ordinary equations take about three seconds. The slow job is finding what has to switch
 sides in one enormous equation: 30 random substances took a second, 45 took 20 seconds, and 60 took
@@ -72,7 +104,7 @@ more than 100.
 
 All of this is about the formulas as they were read. Reading them is only tested, apart from the
 step that multiplies out a group and adds it in, which is proved exact up to 64 bits and to fail
-beyond.
+beyond. Reading a label, and working out from it what may be added, are only tested too.
 
 **Checked on every run, by checks that are proved.** Whatever Go returns, an equation is refused
 unless the following is true. src/meaning.stet has the exact definitions.
@@ -85,6 +117,16 @@ unless the following is true. src/meaning.stet has the exact definitions.
 | Can't be balanced as written | No positive coefficients balance it. |
 | Each change that's found for it | The changed equation can be balanced. No balance can use a substance that the change drops or switches on the side where it was written, short of switching one that the change doesn't. |
 | No change is found | No dropping or switching would help. |
+
+With a label, an answer is a completed equation, and the table covers every way to place what may be
+added. So the totals, the tally and lowest terms include the additions, "Balanced" means that every
+right completion is a multiple of this one, and "Can't be balanced" that no completion works. Also:
+
+- A completed equation has each of your substances on the side where you typed it. Anything else in
+  it is one of those that may be added, on one side only.
+- A change names only substances that you typed, and keeps at least one of them.
+- Whether it could be balanced as a half-reaction is checked, whether that's yes or no. Asking that
+  for the right labels, and printing the line, are only tested.
 
 **Proved of the printed key** (src/layout.stet and src/key_claims.stet):
 
@@ -113,11 +155,14 @@ The examples and the changes are right, but needn't be the smallest there are.
   charges, states and long counts, and on mistyped ones. The symbols are compared with a list by
   name. Labels such as `(II)` and `(S)` are added to generated formulas, and mustn't add atoms.
   Generated ions have their caret moved one place late, and must be refused by the rule above.
+- Reading a label, and which substances it then allows: that they're the table's, in its order after
+  yours, with the right states, and that none was typed already.
 - The sentences that name a change or a one-sided element, and that every way to mend an equation by
   switching one substance is listed.
 - That each line of the worksheet reaches the key, whatever its line breaks and spaces, and the exit
   codes.
 
 src/printed_key.tests reads the printed key back for generated equations of up to 15 substances. It
-recounts them, follows the advice, and looks for repeats where a formula is written twice.
-src/model.tests compares the solver with a separate model on small ones.
+recounts them, follows the advice, and looks for repeats where a formula is written twice. It also
+compares a labelled equation's entry with those for each way to place its additions by hand.
+src/model.tests compares the solver with a separate model on small ones, with labels and without.
