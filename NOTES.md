@@ -1,9 +1,9 @@
 # Notes
 
 ## Open questions about the spec
-- Should advice be given if it leaves nothing that I typed on one side? For `H2 -> O2 (acidic)`, the
-  key says that O2 would have to switch to the left side, since H2O may be added on the right. That's
-  true, so it's given, but to run the changed equation I have to type the H2O myself.
+- Should `Cu2⁺` and `SO42⁻` be refused? A superscript sign alone is a charge of 1, but on a partly
+  formatted sheet the plain digit could be the charge. So rule 8 holds, and they're refused wherever
+  `^+` or `^-` would be. That includes `I3⁻`, but not `NH4⁺`, `I₃⁻` or `I₃^-`.
 
 ## Rules that must always hold
 1. An equation that's shown as balanced has the same atoms and charge on both sides, and its tally
@@ -22,12 +22,20 @@
 10. A completed equation really balances. It has all my substances where I typed them, and besides
     them only what its label allows, each on one side at most. Rules 1 to 9 hold with a label too.
 11. An equation with no label has nothing added, and its entry never mentions a label.
+12. A pasted equation gets the same verdict, coefficients and tally as the same substances typed in
+    plain characters.
+13. A line with no subscript or superscript gets none in its entry, and is read by the rules for
+    plain characters alone.
 
 ## Other rules
 - A coefficient that's typed in a worksheet's equation is refused.
 - Symbols must be among the 118 elements. Isotopes such as D, and placeholders such as R, are refused.
-- A number can't start with 0, so the slip `C02` is refused. So are a dot in a formula, subscript
-  characters, and a charge with no caret.
+- A number can't start with 0, so the slip `C02` is refused. So are a dot in a formula, and a
+  charge in plain characters with no caret.
+- One count is all plain or all subscript, so `H₂0`, `SO₄2⁻` and `C1₂` are refused. One charge is all
+  plain after a caret, or all superscript with none, so `Fe³+`, `Fe^3⁺` and `Fe^³⁺` are refused.
+- The number after a hydrate's dot is in plain digits, so `CuSO₄·₅H₂O` is refused.
+- A slip's reason shows charges with a caret, even if I pasted them in superscript.
 - Oxidation states are refused. That goes for any Roman numeral from I to VIII that's alone in
   brackets, and for `(S)` where a state could stand, since each could be a label or atoms. So
   2-iodopropane is `CH3CHICH3`, not `CH3CH(I)CH3`.
@@ -48,8 +56,8 @@
   that are listed work and have no needless member, but a smaller set may exist.
 - An alternative is left out if it names the same formulas as an earlier one, as many times each and
   with the same changes, in whatever order. If both copies of a substance must change, both are named.
-- Two formulas are the same only if they're typed the same. So `H2O`, `HOH`, `H2O(l)` and `H2O (l)`
-  each get their own advice.
+- Two formulas are the same only if they're typed the same. So `H2O`, `H₂O`, `HOH`, `H2O(l)` and
+  `H2O (l)` each get their own advice.
 - The search for what has to switch has no limit, and no part of the key is printed until it ends.
 - A side's charge is added up from left to right, and the equation is refused if that goes beyond 64
   bits on the way. The numbers behind "No single answer" and "Can't be balanced" may be of any size.
@@ -65,4 +73,6 @@
 - Lowest terms, the limit of 64 bits and the order of the examples all count what's added.
 - Advice names only substances that I typed. An element gets no "appears only on" line if it's in a
   substance that may be added to this equation.
+- Advice is given even if it leaves nothing of mine on one side. For `H2 -> O2 (acidic)`, O2 would
+  have to switch to the left side, since H2O may be added on the right.
 - The advice to label it as a half-reaction is given even if that answer would be too large to check.
