@@ -75,10 +75,6 @@ fn unexpected(input: Scanner, wanted: Str) -> scan.ParseError {
     return input.error("counts must be whole numbers, and a hydrate is typed as CuSO4*5H2O")
   }
 
-  if input.peek() is some('₀'..='₉') {
-    return input.error("counts are typed as plain digits, as in H2O")
-  }
-
   input.error("expected {wanted}")
 }
 

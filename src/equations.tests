@@ -33,7 +33,7 @@ test "a misplaced caret is reported at its digit, unless another slip comes firs
 
 test "other slips are refused, with their column" {
   expect refusal("2 H2 + O2 -> H2O") == "1: expected a formula with no number in front of it"
-  expect refusal("H₂ -> H") == "2: counts are typed as plain digits, as in H2O"
+  expect refusal("H ₂ -> H") == "3: expected + or ->"
   expect refusal("H2 + O2") == "8: expected + or ->"
   expect refusal("H2 O2 -> H2O") == "4: expected + or ->"
   expect refusal("CaOH)2 -> Ca") == "5: expected + or ->"

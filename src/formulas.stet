@@ -10,7 +10,12 @@ pub type Atoms = Map<Text, Count>
 
 pub data Formula { text: Text, atoms: Atoms, charge: Int }
 
-const digits = ascii_set("0123456789")
+// The ways to write a number. Each has its digits in order, from 0.
+table Style | digits: [Char] {
+  plain     | ['0', '1', '2', '3', '4', '5', '6', '7', '8', '9']
+  subscript | ['₀', '₁', '₂', '₃', '₄', '₅', '₆', '₇', '₈', '₉']
+}
+
 const lowercase = ascii_set_where(c => c is 'a'..='z')
 const states: List<Text> = ["(s)", "(l)", "(g)", "(aq)"]
 
@@ -28,7 +33,7 @@ pub fn read_formula(edit input: Scanner) -> Formula {
 
   var atoms = read_atoms(edit input)
   while input.eat("*") or input.eat("·") {
-    molecules = read_count(edit input)
+    molecules = read_number(edit input, :plain)
     water = read_atoms(edit input)
     add_atoms(edit atoms, water, molecules, input)
   }
@@ -110,22 +115,49 @@ fn read_symbol(edit input: Scanner) -> Text {
   symbol
 }
 
-// Reads a number, which is 1 if it's left out.
-fn read_count(edit input: Scanner) -> Count {
-  start = input.offset()
-  written = input.eat_while(digits)
-  if written.is_empty() { return 1 }
+// The style of the digit that comes next, if one does.
+fn digit_style(input: Scanner) -> Style? {
+  next = try input.peek()
+  Style.all.first_where(style => style.digits.has(next))
+}
 
-  // Otherwise C02, a common slip for CO2, would be two carbon atoms.
-  if written.starts_with("0") {
-    fail input.error_at(start, "a number can't start with 0 (oxygen is the letter O)")
+// Reads the count after a symbol or a closing bracket.
+fn read_count(edit input: Scanner) -> Count {
+  style: Style = if digit_style(input) == :subscript { :subscript } else { :plain }
+  count = read_number(edit input, style)
+
+  // Otherwise H₂0 would be twenty hydrogen atoms, and SO₄2^- would have 42 of oxygen.
+  if digit_style(input) is some(:plain | :subscript) {
+    fail input.error("a count can't mix plain digits and subscripts")
   }
 
-  written.parse_digits(10) else fail input.error_at(start, "this number is too large to check")
+  count
+}
+
+// Reads a number, which is 1 if it's left out.
+fn read_number(edit input: Scanner, style: Style) -> Count {
+  start = input.offset()
+  first = read_digit(edit input, style) else return 1
+
+  // Otherwise C02, a common slip for CO2, would be two carbon atoms.
+  var number = Count.of(first)
+    else fail input.error_at(start, "a number can't start with 0 (oxygen is the letter O)")
+  while read_digit(edit input, style) is some(digit) {
+    number = number.checked_mul(10)?.checked_add(digit)
+      else fail input.error_at(start, "this number is too large to check")
+  }
+
+  number
+}
+
+fn read_digit(edit input: Scanner, style: Style) -> Size? {
+  digit = try style.digits.find(try input.peek())
+  _ = input.next()
+  digit
 }
 
 fn read_charge(edit input: Scanner) -> Int {
-  size = read_count(edit input)
+  size = read_number(edit input, :plain)
   is_positive = input.eat("+")
   if not is_positive and not input.eat("-") {
     fail input.error("expected + or -, as in Na^+ or SO4^2-")

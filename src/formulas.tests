@@ -31,6 +31,23 @@ test "atoms are counted through repeats, brackets and hydrates" {
   expect atoms_of("(".repeat(100_000) + "H" + ")".repeat(100_000)) == "H1"
 }
 
+test "a count may be in subscript" {
+  expect atoms_of("C₁₂H₂₂O₁₁") == "C12 H22 O11"
+  expect atoms_of(each("Ca₃(PO₄)₂", "Ca3[PO₄]2", "Ca₃(PO4)₂")) == "Ca3 P2 O8"
+  expect atoms_of("CuSO₄·5H₂O") == "Cu1 S1 O9 H10"
+  expect atoms_of("H₁₂₃₄₅₆₇₈₉₀") == "H1234567890"
+  expect atoms_of("H₉₂₂₃₃₇₂₀₃₆₈₅₄₇₇₅₈₀₇") == "H9223372036854775807"
+  expect refusal("H₉₂₂₃₃₇₂₀₃₆₈₅₄₇₇₅₈₀₈") == "2: this number is too large to check"
+  expect refusal(each("C₀₂", "C0₂")) == refusal("C02")
+}
+
+test "a subscript is only ever a whole count" {
+  expect atoms_of("I₃^-") == "I3" and parse("I₃^-").charge == -1
+  expect refusal(each("H₂0", "C1₂", "O₄2^-")) == "3: a count can't mix plain digits and subscripts"
+  expect refusal("CuSO₄·₅H₂O") == "7: expected an element, such as H or Cl"
+  expect refusal("Fe^₃+") == "4: expected + or -, as in Na^+ or SO4^2-"
+}
+
 test "a charge follows a caret" {
   expect parse("H2O(l)").charge == 0
   expect parse("NH4^+").charge == 1 and atoms_of("NH4^+") == "N1 H4"
@@ -144,6 +161,8 @@ table Piece    | text: Str {
   oxygen       | "O"
   two          | "2"
   zero         | "0"
+  low_two      | "₂"
+  low_zero     | "₀"
   open_round   | "("
   close_round  | ")"
   open_square  | "["

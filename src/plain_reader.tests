@@ -69,8 +69,8 @@ fn number(written: Str) -> Integer? {
 
 // Adds the group's last element or bracket, and then the rest. Returns false if it's malformed.
 fn add_group(edit counts: Counts, group: Str, copies: Integer) -> Bool {
-  unit = group[..start_of_run(group, c => c.is_digit())]
-  times = (number(group[unit.size..]) else return false).mul(copies)
+  (unit, count) = cut_count(group)
+  times = (number(count) else return false).mul(copies)
   start = start_of_last_unit(unit) else return false
   last = unit[start..]
   if elements.symbols.has(last) {
@@ -82,6 +82,24 @@ fn add_group(edit counts: Counts, group: Str, copies: Integer) -> Bool {
   }
 
   start == 0 or add_group(edit counts, unit[..start], copies)
+}
+
+// Returns what comes before the last count, and that count in plain digits.
+fn cut_count(group: Str) -> (Str, Text) {
+  (unit, count) = cut_ending(group, "₀₁₂₃₄₅₆₇₈₉")
+  if count.is_empty() { cut_ending(group, "0123456789") } else { (unit, count) }
+}
+
+// Cuts off the alphabet's characters from the end of the text, and gives them as plain ones.
+fn cut_ending(text: Str, alphabet: Str) -> (Str, Text) {
+  var end = text.size, plain = ""
+  for c in reverse text.char_list() {
+    at = alphabet.char_list().find(c) else break
+    plain.insert(0, "0123456789"[at..at + 1])
+    end -= c.utf8_size()
+  }
+
+  (text[..end], plain)
 }
 
 fn start_of_last_unit(text: Str) -> Int? {
