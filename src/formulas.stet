@@ -1,5 +1,6 @@
-// Reads one substance's formula, such as Ca3(PO4)2, SO4^2-(aq) or CuSO4*5H2O. Anything that could
-// be read in two ways is refused, since a wrong guess would give a wrong key that looks right.
+// Reads one substance's formula, such as Ca3(PO4)2, SO4^2-(aq), SO₄²⁻ or CuSO4*5H2O. Anything that
+// could be read in two ways is refused, since a wrong guess would give a wrong key that looks
+// right.
 import scan { Scanner }
 import ./elements
 
@@ -11,9 +12,10 @@ pub type Atoms = Map<Text, Count>
 pub data Formula { text: Text, atoms: Atoms, charge: Int }
 
 // The ways to write a number. Each has its digits in order, from 0.
-table Style | digits: [Char] {
-  plain     | ['0', '1', '2', '3', '4', '5', '6', '7', '8', '9']
-  subscript | ['₀', '₁', '₂', '₃', '₄', '₅', '₆', '₇', '₈', '₉']
+table Style   | digits: [Char] {
+  plain       | ['0', '1', '2', '3', '4', '5', '6', '7', '8', '9']
+  subscript   | ['₀', '₁', '₂', '₃', '₄', '₅', '₆', '₇', '₈', '₉']
+  superscript | ['⁰', '¹', '²', '³', '⁴', '⁵', '⁶', '⁷', '⁸', '⁹']
 }
 
 const lowercase = ascii_set_where(c => c is 'a'..='z')
@@ -27,7 +29,9 @@ pub fn Formula.has_state(self) -> Bool { states.any(state => @text.ends_with(sta
 // Reads the formula that comes next, and leaves `input` just after it.
 pub fn read_formula(edit input: Scanner) -> Formula {
   start = input.offset()
-  if input.eat("e^-") { return Formula { text: "e^-", atoms: Map(), charge: -1 } }
+  if input.eat("e^-") or input.eat("e⁻") {
+    return Formula { text: input.text_since(start), atoms: Map(), charge: -1 }
+  }
 
   if input.rest.starts_with("e-") { fail input.error("an electron is typed as e^-") }
 
@@ -38,8 +42,9 @@ pub fn read_formula(edit input: Scanner) -> Formula {
     add_atoms(edit atoms, water, molecules, input)
   }
 
-  charge = if input.eat("^") { read_charge(edit input) } else { 0 }
-  refuse_late_caret(input, start)
+  charge_start = input.offset()
+  charge = read_charge(edit input)
+  refuse_late_charge(input, start, charge_start)
   skip_state(edit input)
   Formula { text: input.text_since(start), atoms, charge }
 }
@@ -156,25 +161,44 @@ fn read_digit(edit input: Scanner, style: Style) -> Size? {
   digit
 }
 
+// Reads a charge, which is 0 if it's left out.
 fn read_charge(edit input: Scanner) -> Int {
-  size = read_number(edit input, :plain)
-  is_positive = input.eat("+")
-  if not is_positive and not input.eat("-") {
+  if input.eat("^") {
+    read_signed(edit input, :plain, "+", "-")
+  } else if input.peek() is some(next) and is_superscript(next) {
+    read_signed(edit input, :superscript, "⁺", "⁻")
+  } else {
+    0
+  }
+}
+
+fn is_superscript(c: Char) -> Bool { c is '⁺' | '⁻' or Style.superscript.digits.has(c) }
+
+// Reads a number and then its sign.
+fn read_signed(edit input: Scanner, style: Style, plus: Str, minus: Str) -> Int {
+  size = read_number(edit input, style)
+  is_positive = input.eat(plus)
+  if not is_positive and not input.eat(minus) {
     fail input.error("expected + or -, as in Na^+ or SO4^2-")
   }
 
-  if input.peek() is some('0'..='9') {
-    fail input.error("a charge's sign comes last, as in SO4^2-")
-  }
+  if digit_style(input) is not none { fail input.error("a charge's sign comes last, as in SO4^2-") }
 
   if is_positive { size } else { -size }
 }
 
-// Fails if the ion that was just read, from `start`, may have its charge before the caret, as Cu2^+
-// and SO42^- do. One digit after several symbols or groups, as in NH4^+, is taken to be a count.
-fn refuse_late_caret(input: Scanner, start: Size) {
-  (body, some(sign)) = input.text_since(start).cut('^') else return
-  if sign is not "+" | "-" or body.bytes.last() is not some('2'..='9') { return }
+// Fails if the ion that was just read, from `start`, may have its charge's number in its last
+// count, as Cu2^+, Cu2⁺ and SO42^- do. A subscript is always a count, and so is one digit after
+// several symbols or groups, as in NH4^+.
+fn refuse_late_charge(input: Scanner, start: Size, charge_start: Size) {
+  sign = match input.text_since(charge_start) {
+    "^+" | "⁺" => "+"
+    "^-" | "⁻" => "-"
+    else => return
+  }
+
+  body = input.text_since(start)[..charge_start - start]
+  if body.bytes.last() is not some('2'..='9') { return }
 
   at = body.size - 1
   (before, digit) = (body[..at], body[at..])

@@ -1,4 +1,6 @@
 import big { Integer }
+import random
+import ./pasting
 import ./plain_reader
 
 fn parse(text: Str) -> Formula {
@@ -53,6 +55,33 @@ test "a charge follows a caret" {
   expect parse("NH4^+").charge == 1 and atoms_of("NH4^+") == "N1 H4"
   expect parse("[Fe(CN)6]^4-(aq)").charge == -4
   expect parse("e^-").charge == -1 and atoms_of("e^-") == ""
+}
+
+test "a charge may be in superscript, with no caret" {
+  expect parse("Fe³⁺").charge == 3 and atoms_of("Fe³⁺") == "Fe1"
+  expect parse(each("Ag⁺(aq)", "Ag¹⁺ (aq)", "NH4⁺")).charge == 1
+  expect parse("I₃⁻").charge == -1 and atoms_of("I₃⁻") == "I3"
+  expect parse("e⁻").charge == -1 and atoms_of("e⁻") == ""
+  expect parse("H¹²³⁴⁵⁶⁷⁸⁹⁰⁻").charge == -1234567890
+  sulfate = each("SO₄²⁻", "SO4²⁻", "SO₄^2-")
+  expect parse(sulfate).charge == -2 and atoms_of(sulfate) == "S1 O4"
+}
+
+test "a slip in a superscript gets the reason that it gets after a caret" {
+  expect refusal(each("Fe⁺³", "Fe⁺3", "NH⁺₄", "H^+²"))
+    == "4: a charge's sign comes last, as in SO4^2-"
+  expect refusal(each("O²", "O²-", "O^²⁻", "H^⁺", "O²2⁻"))
+    == "3: expected + or -, as in Na^+ or SO4^2-"
+  expect refusal("Fe^3⁺") == refusal("Fe^3")
+  expect refusal(each("Fe⁰", "Fe⁰²⁺")) == "3: a number can't start with 0 (oxygen is the letter O)"
+  expect refusal("H⁹²²³³⁷²⁰³⁶⁸⁵⁴⁷⁷⁵⁸⁰⁸⁺") == "2: this number is too large to check"
+}
+
+test "a plain count before a superscript sign could still be the charge" {
+  expect refusal("Cu2⁺") == refusal("Cu2^+") and refusal("SO42⁻(aq)") == refusal("SO42^-")
+  expect refusal("[Fe(CN)₆]3⁻")
+    == "10: type [Fe(CN)₆]^3- for a charge of 3, or [Fe(CN)₆]3^1- for a charge of 1"
+  expect refusal(each("Cu₂⁺", "Cu2¹⁺", "C₆H₁₃⁺", "Al(OH)4⁻", "C60⁻")) == "accepted"
 }
 
 test "slips are refused, with their column" {
@@ -171,6 +200,8 @@ table Piece    | text: Str {
   caret        | "^"
   plus         | "+"
   minus        | "-"
+  high_two     | "²"
+  high_minus   | "⁻"
   state        | "(s)"
   space        | " "
   dot          | "."
@@ -266,6 +297,24 @@ test "a mistyped formula is never guessed at" (
   at = Int(position) % typed.size
   rest = typed[if cuts { at + 1 } else { at }..]
   _ = check_against_plain_reader("{typed[..at].join("")}{slip?.text else ""}{rest.join("")}")
+}
+
+test "a formula is never guessed at, whichever characters are raised or lowered" (
+  draft: Draft,
+  seed: u64,
+) {
+  var rng = random.new(seed)
+  pasted = pasting.partly_formatted(draft.typed(), edit rng)
+  expect plain_reader.counts_in(pasted) == plain_reader.counts_in(draft.typed())
+  _ = check_against_plain_reader(pasted)
+
+  chars = pasted.char_list().map(c => "{c}")
+  at = rng.below(chars.size)
+  for slip in "2 ₂ ² 0 ₀ ⁰ + ⁺ - ⁻ ^".words() {
+    for rest in [chars[at..], chars[at + 1..]] {
+      _ = check_against_plain_reader("{chars[..at].join("")}{slip}{rest.join("")}")
+    }
+  }
 }
 
 // Chemists put labels in brackets too. A reader may skip one or refuse it, but mustn't count it.

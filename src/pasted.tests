@@ -69,3 +69,106 @@ test "advice names formulas as they were given" with scenarios {
     expect run_command("", input: input) == CommandResult { exit_code: 1, stdout, stderr }
   })
 }
+
+test "superscripts are charges" with scenarios {
+  with_tool(() => {
+    input = """
+      Cu(s) + Ag⁺(aq) → Cu²⁺(aq) + Ag(s)
+      I₃⁻ + S₂O₃²⁻ → I⁻ + S₄O₆²⁻
+      Al³⁺+e⁻->Al
+      WO₄²⁻ + H⁺ → H₂W₁₂O₄₂¹⁰⁻ + H₂O
+      """
+    stdout = """
+      1. Cu(s) + Ag⁺(aq) → Cu²⁺(aq) + Ag(s)
+         Balanced: Cu(s) + 2 Ag⁺(aq) -> Cu²⁺(aq) + 2 Ag(s)
+                   left  right
+           Cu         1      1
+           Ag         2      2
+           charge    +2     +2
+
+      2. I₃⁻ + S₂O₃²⁻ → I⁻ + S₄O₆²⁻
+         Balanced: I₃⁻ + 2 S₂O₃²⁻ -> 3 I⁻ + S₄O₆²⁻
+                   left  right
+           I          3      3
+           S          4      4
+           O          6      6
+           charge    -5     -5
+
+      3. Al³⁺+e⁻->Al
+         Balanced: Al³⁺ + 3 e⁻ -> Al
+                   left  right
+           Al         1      1
+           charge     0      0
+
+      4. WO₄²⁻ + H⁺ → H₂W₁₂O₄₂¹⁰⁻ + H₂O
+         Balanced: 12 WO₄²⁻ + 14 H⁺ -> H₂W₁₂O₄₂¹⁰⁻ + 6 H₂O
+                   left  right
+           W         12     12
+           O         48     48
+           H         14     14
+           charge   -10    -10
+
+      """
+    expect run_command("", input: input) == CommandResult { stdout }
+  })
+}
+
+test "the styles may be mixed in an equation or a formula" with scenarios {
+  with_tool(() => {
+    input = """
+      Al^3+ + SO4²⁻ -> Al₂(SO4)₃
+      NH4⁺ + SO₄^2- -> (NH₄)2SO4
+      """
+    stdout = """
+      1. Al^3+ + SO4²⁻ -> Al₂(SO4)₃
+         Balanced: 2 Al^3+ + 3 SO4²⁻ -> Al₂(SO4)₃
+                   left  right
+           Al         2      2
+           S          3      3
+           O         12     12
+           charge     0      0
+
+      2. NH4⁺ + SO₄^2- -> (NH₄)2SO4
+         Balanced: 2 NH4⁺ + SO₄^2- -> (NH₄)2SO4
+                   left  right
+           N          2      2
+           H          8      8
+           S          1      1
+           O          4      4
+           charge     0      0
+
+      """
+    expect run_command("", input: input) == CommandResult { stdout }
+  })
+}
+
+test "a slip's column counts the characters that were given" with scenarios {
+  with_tool(() => {
+    input = """
+      C + O₂ → C₀₂
+      Fe²⁺ → Fe⁺³ (half)
+      H₂ + O² → H₂O
+      N₂ + H₂ → NH₃
+      """
+    stdout = """
+      1. C + O₂ → C₀₂
+         Not understood: line 1, column 11: a number can't start with 0 (oxygen is the letter O).
+
+      2. Fe²⁺ → Fe⁺³ (half)
+         Not understood: line 2, column 11: a charge's sign comes last, as in SO4^2-.
+
+      3. H₂ + O² → H₂O
+         Not understood: line 3, column 8: expected + or -, as in Na^+ or SO4^2-.
+
+      4. N₂ + H₂ → NH₃
+         Balanced: N₂ + 3 H₂ -> 2 NH₃
+                   left  right
+           N          2      2
+           H          6      6
+           charge     0      0
+
+      """
+    stderr = "balance: equations that need a look: 3 of 4\n"
+    expect run_command("", input: input) == CommandResult { exit_code: 1, stdout, stderr }
+  })
+}

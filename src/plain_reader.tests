@@ -10,9 +10,9 @@ pub type Counts = Map<Text, Integer>
 
 // Returns none if the text isn't exactly one formula.
 pub fn counts_in(formula: Str) -> Counts? {
-  if formula == "e^-" { return Map.of_pairs([("charge", Integer.from_int(-1))]) }
+  if formula is "e^-" | "e⁻" { return Map.of_pairs([("charge", Integer.from_int(-1))]) }
 
-  (body, charge) = without_state(formula).cut('^')
+  (body, charge) = cut_charge(without_state(formula))
   var counts: Counts = Map()
   counts["charge"] = if charge is some(written) {
     try charge_of(written)
@@ -30,7 +30,7 @@ pub fn counts_in(formula: Str) -> Counts? {
 
 // Whether a formula that's well formed has to be refused, since it could mean two things.
 pub fn is_ambiguous(formula: Str) -> Bool {
-  (body, charge) = without_state(formula).cut('^')
+  (body, charge) = cut_charge(without_state(formula))
   could_hold_label(body) or (charge is some("+" | "-") and could_end_in_charge(body))
 }
 
@@ -54,6 +54,13 @@ fn without_state(formula: Str) -> Str {
   }
 
   formula
+}
+
+// Returns what comes before the charge, and any charge in plain characters, with no caret.
+fn cut_charge(ion: Str) -> (Str, Text?) {
+  if ion.cut('^') is (before, some(typed)) { return (before, typed) }
+  (body, raised) = cut_ending(ion, "⁰¹²³⁴⁵⁶⁷⁸⁹⁺⁻")
+  if raised.is_empty() { (body, none) } else { (body, raised) }
 }
 
 fn charge_of(written: Str) -> Integer? {
@@ -95,7 +102,7 @@ fn cut_ending(text: Str, alphabet: Str) -> (Str, Text) {
   var end = text.size, plain = ""
   for c in reverse text.char_list() {
     at = alphabet.char_list().find(c) else break
-    plain.insert(0, "0123456789"[at..at + 1])
+    plain.insert(0, "0123456789+-"[at..at + 1])
     end -= c.utf8_size()
   }
 
