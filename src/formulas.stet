@@ -26,6 +26,11 @@ const numerals: List<Text> = ["I", "II", "III", "IV", "V", "VI", "VII", "VIII"]
 
 pub fn Formula.has_state(self) -> Bool { states.any(state => @text.ends_with(state)) }
 
+// Whether it has a subscript or a superscript.
+pub fn Formula.is_formatted(self) -> Bool {
+  @text.chars.any(c => Style.subscript.digits.has(c) or is_superscript(c))
+}
+
 // Reads the formula that comes next, and leaves `input` just after it.
 pub fn read_formula(edit input: Scanner) -> Formula {
   start = input.offset()

@@ -3,11 +3,11 @@ import scan
 import ./formulas { Formula }
 
 // `also_typed_as` has any other formulas that count as this one.
-table Addition | text: Str | state: Str | also_typed_as: [Str] {
-  hydrogen_ion | "H^+"     | "(aq)"     | ["H3O^+"]
-  hydroxide    | "OH^-"    | "(aq)"     | []
-  water        | "H2O"     | "(l)"      | []
-  electron     | "e^-"     | ""         | []
+table Addition | text: Str | formatted: Str | state: Str | also_typed_as: [Str] {
+  hydrogen_ion | "H^+"     | "H⁺"           | "(aq)"     | ["H3O^+"]
+  hydroxide    | "OH^-"    | "OH⁻"          | "(aq)"     | []
+  water        | "H2O"     | "H₂O"          | "(l)"      | []
+  electron     | "e^-"     | "e⁻"           | ""         | []
 }
 
 // No mixture of one label's additions balances by itself, which the solver relies on.
@@ -39,9 +39,11 @@ pub fn split(line: Str) -> (Str, Label?) {
 // Returns what may be added to an equation that has these formulas, in the order that it's printed.
 pub fn Label.addable(self, typed: [Formula]) -> List<Formula> {
   has_states = typed.any(formula => formula.has_state())
-  @additions
-    .filter(addition => not addition.is_among(typed))
-    .map(addition => read(if has_states { addition.text + addition.state } else { addition.text }))
+  is_formatted = typed.any(formula => formula.is_formatted())
+  @additions.filter(addition => not addition.is_among(typed)).map(addition => {
+    text = if is_formatted { addition.formatted } else { addition.text }
+    read(if has_states { text + addition.state } else { text })
+  })
 }
 
 fn Addition.is_among(self, typed: [Formula]) -> Bool {

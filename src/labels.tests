@@ -25,3 +25,20 @@ test "one state is enough for the additions to get theirs" {
   expect added(:basic, [stated, "H2O(g)"]) == "OH^-(aq)"
   expect added(:basic, ["Al(OH)3", "Fe(Cl)"]) == "OH^- H2O"
 }
+
+test "one subscript or superscript is enough for the additions to get theirs" {
+  pasted = each("O₂", "Na⁺", "Cl⁻", "SO4²⁻", "SO₄^2-")
+  expect added(:acidic_half, ["Cu", pasted]) == "H⁺ H₂O e⁻"
+  expect added(:basic_half, [pasted, "Cu(s)"]) == "OH⁻(aq) H₂O(l) e⁻"
+  expect added(:acidic_half, ["CuSO4·5H2O"]) == "H^+ H2O e^-"
+}
+
+test "an addition is the same substance in either style" {
+  addition = each(Addition.all)
+  expect Formula { ..read(addition.formatted), text: addition.text } == read(addition.text)
+}
+
+test "nothing is added that's pasted already" {
+  expect added(:acidic_half, [each("H⁺", "H₃O⁺"), "H₂O"]) == "e⁻"
+  expect added(:basic_half, ["OH⁻", "e⁻"]) == "H₂O"
+}

@@ -172,3 +172,58 @@ test "a slip's column counts the characters that were given" with scenarios {
     expect run_command("", input: input) == CommandResult { exit_code: 1, stdout, stderr }
   })
 }
+
+test "what's added is formatted if any substance is" with scenarios {
+  with_tool(() => {
+    input = """
+      MnO₄⁻ + Fe²⁺ → Mn²⁺ + Fe³⁺ (acidic)
+      MnO4^- -> MnO₂(s) (basic half)
+      Cu + NO₃⁻ + H₃O⁺ → Cu²⁺ + NO₂ (acidic)
+      NO3^- + e⁻ -> NO (acidic half)
+      Fe^2+ → Fe^3+ (half)
+      """
+    stdout = """
+      1. MnO₄⁻ + Fe²⁺ → Mn²⁺ + Fe³⁺ (acidic)
+         Balanced: MnO₄⁻ + 5 Fe²⁺ + 8 H⁺ -> Mn²⁺ + 5 Fe³⁺ + 4 H₂O
+                   left  right
+           Mn         1      1
+           O          4      4
+           Fe         5      5
+           H          8      8
+           charge   +17    +17
+
+      2. MnO4^- -> MnO₂(s) (basic half)
+         Balanced: MnO4^- + 2 H₂O(l) + 3 e⁻ -> MnO₂(s) + 4 OH⁻(aq)
+                   left  right
+           Mn         1      1
+           O          6      6
+           H          4      4
+           charge    -4     -4
+
+      3. Cu + NO₃⁻ + H₃O⁺ → Cu²⁺ + NO₂ (acidic)
+         Balanced: Cu + 2 NO₃⁻ + 4 H₃O⁺ -> Cu²⁺ + 2 NO₂ + 6 H₂O
+                   left  right
+           Cu         1      1
+           N          2      2
+           O         10     10
+           H         12     12
+           charge    +2     +2
+
+      4. NO3^- + e⁻ -> NO (acidic half)
+         Balanced: NO3^- + 3 e⁻ + 4 H⁺ -> NO + 2 H₂O
+                   left  right
+           N          1      1
+           O          3      3
+           H          4      4
+           charge     0      0
+
+      5. Fe^2+ → Fe^3+ (half)
+         Balanced: Fe^2+ -> Fe^3+ + e^-
+                   left  right
+           Fe         1      1
+           charge    +2     +2
+
+      """
+    expect run_command("", input: input) == CommandResult { stdout }
+  })
+}
