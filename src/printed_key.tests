@@ -6,6 +6,7 @@ import server/scenarios { run_command }
 import ./elements
 import ./equations
 import ./main
+import ./pasting
 import ./plain_reader
 import ./solver
 
@@ -383,4 +384,21 @@ test "real skeletons get what a student would, under each label" with scenarios 
     + right.words().map(formula => Term { formula, is_left: false })
   label = each("acidic", "basic", "half", "acidic half", "basic half")
   with_tool(() => check_completed(terms, label))
+}
+
+test "a pasted equation gets the entry that it gets in plain characters" (seed: u64)
+    with scenarios {
+  var rng = random.new(seed)
+  ending = ["", " (acidic)", " (basic)", " (half)", " (acidic half)", " (basic half)"][rng.below(6)]
+  var plain = List<Text>(), pasted = List<Text>()
+  for terms in [planted_equation(edit rng), random_skeleton(edit rng)] {
+    formatted =
+      terms.map(term => Term { ..term, formula: pasting.partly_formatted(term.formula, edit rng) })
+    plain.push(typed(terms) + ending)
+    pasted.push(typed(formatted) + ending)
+  }
+
+  with_tool(() => {
+    expect entries_for(pasted).map(entry => pasting.retyped(entry)) == entries_for(plain)
+  })
 }

@@ -78,3 +78,12 @@ grep -qF 'there are 499 independent balances' out
 test "$(grep -c 'Example' out)" = 3
 test "$(grep -c '^   .*S[0-9]* would have to switch' out)" = 100
 test "$(tail -n 1 out)" = '   As a half-reaction it can be balanced: label it (acidic half).'
+
+# Ten thousand pasted skeletons, and one formula with a million subscripts.
+awk 'BEGIN { for (i = 0; i < 10000; i++) print "Cr₂O₇²⁻ + C₂H₅OH → Cr³⁺ + CO₂ (acidic)" }' > long
+"$PROGRAM" long > out
+test "$(grep -cF '2 Cr₂O₇²⁻ + C₂H₅OH + 16 H⁺ -> 4 Cr³⁺ + 2 CO₂ + 11 H₂O' out)" = 10000
+
+awk 'BEGIN { for (i = 0; i < 1000000; i++) printf "H₂"; print "²⁺ → H₂ (half)" }' > sheet
+"$PROGRAM" sheet > out
+grep -qF 'H₂²⁺ + 2 e⁻ -> 1000000 H₂' out
