@@ -23,7 +23,7 @@ Give it a file with one equation on each line, or pipe them in:
 |-|-|
 | The arrow | `->`, `→` or `=` |
 | Groups, nested to any depth | `Ca3(PO4)2`, `K4[Fe(CN)6]` |
-| Ions, always with a caret | `Na^+`, `Fe^3+`, `SO4^2-` |
+| Ions, with a caret | `Na^+`, `Fe^3+`, `SO4^2-` |
 | A charge of 1, after a count that could be the charge | `I3^1-`, `O2^1+`, `C6H13^1+` |
 | An electron | `e^-` |
 | Hydrates | `CuSO4*5H2O` or `CuSO4·5H2O` |
@@ -36,12 +36,35 @@ and lines that start with `#`, are skipped.
 for a charge of 2, or `Cu2^1+` for a charge of 1. An ion is refused when all three of these are true,
 even a real one such as `I3^-`:
 
-- Its charge is `^+` or `^-`, with no number.
-- Just before the caret is a count whose last digit is 2 to 9.
+- Its charge is `^+`, `^-`, `⁺` or `⁻`, with no number.
+- Just before the charge is a count in plain digits, whose last digit is 2 to 9.
 - That count has two or more digits, or all that comes before it is one symbol or one bracketed group.
 
 So `NH4^+`, `Al(OH)4^-` and `C60^-` are fine. Other slips that spell a formula, such as `FeSCN2^+` or
 `CuIISO4`, are counted as typed, and only the tally shows them.
+
+## Pasting subscripts and superscripts
+
+| For | Paste |
+|-|-|
+| Counts, after a symbol or a closing bracket | `C₁₂H₂₂O₁₁`, `Ca₃(PO₄)₂`, `CuSO₄·5H₂O` |
+| Charges, wholly in superscript and with no caret | `Fe³⁺`, `SO₄²⁻`, `Ag⁺(aq)`, `e⁻` |
+| Both styles, in one equation or one formula | `SO4²⁻`, `SO₄^2-`, `NH4⁺` |
+
+The key prints your formulas as you gave them, with coefficients and tallies in plain digits.
+
+    $ echo 'I₃⁻ + S₂O₃²⁻ → I⁻ + S₄O₆²⁻' | out/balance
+    1. I₃⁻ + S₂O₃²⁻ → I⁻ + S₄O₆²⁻
+       Balanced: I₃⁻ + 2 S₂O₃²⁻ -> 3 I⁻ + S₄O₆²⁻
+                 left  right
+         I          3      3
+         S          4      4
+         O          6      6
+         charge    -5     -5
+
+A subscript is always a count, so `I₃⁻` and `I₃^-` are both `I3^1-`. A plain digit could be the
+charge, so `Cu2⁺` and `I3⁻` are refused by the rule above. One count or one charge can't mix the
+styles, as `H₂0` and `Fe³+` do.
 
 ## Redox equations and half-reactions
 
@@ -67,6 +90,7 @@ End an equation with a space and one of these labels, and the program adds what'
 
 - Each addition goes on the left, goes on the right or is left out. It follows your substances, which
   stay where you typed them. If any of yours has a state, you get `H^+(aq)`, `OH^-(aq)` and `H2O(l)`.
+  If any has a subscript or a superscript, you get `H⁺`, `OH⁻`, `H₂O` and `e⁻`, with the same states.
 - Nothing is added that you've typed already, on either side. That goes by atoms and charge, so `HOH`
   and `H2O(g)` count as H2O. `H3O^+` counts as H^+ too.
 - Each substance that may be added counts once toward the independent balances. So
@@ -155,8 +179,11 @@ The examples and the changes are right, but needn't be the smallest there are.
   charges, states and long counts, and on mistyped ones. The symbols are compared with a list by
   name. Labels such as `(II)` and `(S)` are added to generated formulas, and mustn't add atoms.
   Generated ions have their caret moved one place late, and must be refused by the rule above.
+- That subscripts and superscripts mean what plain characters do. Generated formulas are partly
+  formatted, and compared with the second reader. Generated equations must get the same entry either
+  way, apart from how their formulas are printed.
 - Reading a label, and which substances it then allows: that they're the table's, in its order after
-  yours, with the right states, and that none was typed already.
+  yours, with the right states and style, and that none was typed already.
 - The sentences that name a change or a one-sided element, and that every way to mend an equation by
   switching one substance is listed.
 - That each line of the worksheet reaches the key, whatever its line breaks and spaces, and the exit
