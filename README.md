@@ -126,49 +126,50 @@ more than 100.
 
 ## What's proved, and what's tested
 
-All of this is about the formulas as they were read. Reading them is only tested, apart from the
-step that multiplies out a group and adds it in, which is proved exact up to 64 bits and to fail
-beyond. Reading a label, and working out from it what may be added, are only tested too.
+The proofs are about your equation as the program read it. Reading the formulas and the label, and
+working out what the label may add, are only tested. So a slip that spells another formula gets a
+right answer to the wrong equation.
 
-**Checked on every run, by checks that are proved.** Whatever Go returns, an equation is refused
-unless the following is true. src/meaning.stet has the exact definitions.
+**Checked on every run, by checks that are proved.** Whatever Go returns, an equation gets a verdict
+only if the following is true. src/meaning.stet has the exact definitions.
 
-| The entry | What's then true, among whole numbers of any size |
+| The verdict | What's then true, however large a student's coefficients are |
 |-|-|
 | Any answer or example | Every element, and the charge, has the same total on both sides. The coefficients are positive, with no common factor. The tally has the true totals, with one line for each element, one for the charge and no other. |
 | Balanced | Every right answer is a whole multiple of this one. |
 | No single answer | There are exactly that many independent balances, and at least two right answers in different proportions. No example is repeated. |
 | Can't be balanced as written | No positive coefficients balance it. |
-| Each change that's found for it | The changed equation can be balanced. No balance can use a substance that the change drops or switches on the side where it was written, short of switching one that the change doesn't. |
+| Each change that's found for it | With the change, the equation can be balanced, though it may have several answers. Each substance that the change names has to be dropped or switched, unless you switch one that the change doesn't. |
 | No change is found | No dropping or switching would help. |
 
-With a label, an answer is a completed equation, and the table covers every way to place what may be
-added. So the totals, the tally and lowest terms include the additions, "Balanced" means that every
-right completion is a multiple of this one, and "Can't be balanced" that no completion works. Also:
+The examples and the changes are right, but needn't be the smallest there are.
+
+With a label, the table covers every way to place what may be added. So the coefficients and the tally
+include the additions, and "Can't be balanced" means that no way of adding them works. Also:
 
 - A completed equation has each of your substances on the side where you typed it. Anything else in
   it is one of those that may be added, on one side only.
 - A change names only substances that you typed, and keeps at least one of them.
-- Whether it could be balanced as a half-reaction is checked, whether that's yes or no. Asking that
-  for the right labels, and printing the line, are only tested.
+- The program's finding that an equation can, or can't, be balanced as a half-reaction is right.
+  That it looks into this for the right labels, and then tells you, is only tested.
 
 **Proved of the printed key** (src/layout.stet and src/key_claims.stet):
 
-- A line's entry is "Not understood", a refusal, or a checked verdict on the equation that was read
-  from that line.
-- The coefficients, substances, tallies and count of independent balances in it are the checked
-  ones. For "Can't be balanced as written", the proof stops after those words.
-- Adding an entry gives it the next number, and leaves the earlier ones alone. The text that main
-  writes out is that key's.
+- An equation's entry is "Not understood", a refusal, or a checked verdict on that equation.
+- The coefficients, substances, tallies and count of independent balances that are printed are the
+  checked ones. The lines under "Can't be balanced as written" are only tested: it isn't proved that
+  they say what was found.
+- Each entry gets the next number, and leaves the earlier ones alone. What's written out is that key.
 
-**Proved of the changes that are picked for the key** (src/alternatives.stet): no two name the same
-formulas, as many times each and with the same changes. Each is one that was found and checked, and
-any that's left out is the same as one that's picked. Their order, and printing them, are only tested.
+**Proved of the changes that are picked for the key** (src/alternatives.stet): each is one that was
+found, none is picked twice, and one is left out only if it repeats another. Two changes are the same
+if they do the same things to the same formulas, as many times each. Their order is only tested.
 
-It's also proved that the recount never calls a right answer in lowest terms wrong, though it may
-find one too large. It isn't proved that the program finishes, or that it never panics.
+Two smaller steps are proved too. Multiplying out a bracketed group and adding in its atoms is exact,
+and fails only beyond 64 bits. And the recount never calls a right answer in lowest terms wrong, though
+it may find one too large.
 
-The examples and the changes are right, but needn't be the smallest there are.
+It isn't proved that the program finishes, or that it never crashes.
 
 **Only tested:**
 
