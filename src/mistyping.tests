@@ -1,0 +1,79 @@
+// Draws formulas that are well formed, makes one kind of slip in them, and checks what's said of
+// the whole line.
+import random { Rng }
+import ./equations
+
+fn refusal(line: Str) -> Text {
+  _ = equations.parse(line) catch e { return "{e.column}: {e.message}" }
+  "accepted"
+}
+
+// Checks that the line in these two pieces is refused where the second begins.
+fn check_refused(before: Str, rest: Str, reason: Str) {
+  line = before + rest
+  expect "{line} gets {refusal(line)}" == "{line} gets {before.char_count() + 1}: {reason}"
+}
+
+fn one_of(edit rng: Rng, choices: [Str]) -> Text { choices[rng.below(choices.size)] }
+
+// Returns a formula with no charge or state, which has a # wherever a count could be.
+fn random_outline(edit rng: Rng) -> Text {
+  var outline = ""
+  for _ in 0..=rng.below(4) {
+    outline.add(one_of(edit rng, ["C#", "O#", "Cl#", "Mn#", "(O#H#)#"]))
+    outline = one_of(edit rng, [outline, outline, "({outline})#", "[{outline}]#"])
+  }
+
+  outline + one_of(edit rng, ["", "", "", "*H#O#", "*1H#O#", "·12(N#H#)#"])
+}
+
+fn with_counts(outline: Str, edit rng: Rng) -> Text {
+  var formula = ""
+  for c in outline.chars {
+    formula.add(
+      if c == '#' { one_of(edit rng, ["", "", "2", "₃", "10", "11", "₁₂", "₂₁"]) } else { "{c}" }
+    )
+  }
+
+  formula
+}
+
+fn random_body(edit rng: Rng) -> Text {
+  outline = random_outline(edit rng)
+  with_counts(outline, edit rng)
+}
+
+// Returns what comes before and after a substance that's followed by another.
+fn random_setting(edit rng: Rng) -> (Text, Text) {
+  before = one_of(edit rng, ["", "Ar + ", "Ar → ", "Ar -> Ne+"])
+  next = random_body(edit rng) + one_of(edit rng, ["", "^2-", "³⁺(aq)"])
+  arrow = if before is "" | "Ar + " { " = Ar" } else { "" }
+  (before, "{next}{arrow}{one_of(edit rng, ["", " (acidic)"])}")
+}
+
+test "an ion with no caret is never read as neutral, if a space follows it" (seed: u64) {
+  var rng = random.new(seed)
+  (before, after) = random_setting(edit rng)
+  ion = before + random_body(edit rng)
+  for gap in [" ", "   "] {
+    check_refused(ion, "+{gap}+ {after}", "a charge needs a ^, as in Na^+ or SO4^2-")
+    check_refused(
+      ion,
+      "+{gap}{after}",
+      "this + needs a space before it, or if it's a charge, type it as in Na^+ or Cu^2+",
+    )
+  }
+}
+
+test "any other plus joins two substances" (seed: u64) {
+  var rng = random.new(seed)
+  (before, after) = random_setting(edit rng)
+  body = random_body(edit rng)
+  for ending in ["", "^1+", "^2-", "³⁺", "(g)", " (s)", "²⁻(aq)"] {
+    for plus in ["+", " +", "+ "] {
+      if ending == "" and plus == "+ " { continue }
+      expect equations.parse("{before}{body}{ending}{plus}{after}")
+        == equations.parse("{before}{body}{ending} + {after}")
+    }
+  }
+}
