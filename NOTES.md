@@ -26,6 +26,8 @@
     plain characters.
 13. A line with no subscript or superscript gets none in its entry, and is read by the rules for
     plain characters alone.
+14. A + that touches a formula with no charge or state, and has a space after it, as in `NH4+ OH^-`,
+    never gets an answer until I've said what I mean.
 
 ## Other rules
 - A coefficient that's typed in a worksheet's equation is refused.

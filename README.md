@@ -32,6 +32,10 @@ Give it a file with one equation on each line, or pipe them in:
 Leave the coefficients out, and oxidation states too: type `CuSO4`, and not `Cu(II)SO4`. Blank lines,
 and lines that start with `#`, are skipped.
 
+A + with a space after it needs one before it too, unless it follows a charge or a state. So
+`NH4+ OH^-` is refused, since the + could be a charge, and so is `H2+ O2`. `H2(g)+ O2` and `H2+O2` are
+read. That's the limit of this check: `NH4+OH^-` has a neutral NH4.
+
 `Cu2^+` and `SO42^-` are refused, since the last digit could be a count or the charge. Type `Cu^2+`
 for a charge of 2, or `Cu2^1+` for a charge of 1. An ion is refused when all three of these are true,
 even a real one such as `I3^-`:

@@ -48,10 +48,24 @@ fn read_side(edit input: Scanner, side: Side, edit substances: List<Substance>) 
       fail input.error("expected a formula with no number in front of it")
     }
 
-    substances.push(Substance { side, formula: formulas.read_formula(edit input) })
-    if has_bare_charge(input) { fail input.error("a charge needs a ^, as in Na^+ or SO4^2-") }
+    substances.push(Substance { side, formula: read_substance(edit input) })
     if not input.eat_token("+") { return }
   }
+}
+
+// Reads a formula, and refuses the slips that depend on what follows it.
+fn read_substance(edit input: Scanner) -> Formula {
+  formula = formulas.read_formula(edit input)
+  if has_bare_charge(input) { fail input.error("a charge needs a ^, as in Na^+ or SO4^2-") }
+
+  // The plus in NH4+ OH^- could be a charge, or could join two substances.
+  if input.rest.starts_with("+ ") and formula.charge == 0 and not formula.has_state() {
+    fail input.error(
+      "this + needs a space before it, or if it's a charge, type it as in Na^+ or Cu^2+"
+    )
+  }
+
+  formula
 }
 
 // Whether the formula that was just read is followed by a sign that's meant as a charge. We don't

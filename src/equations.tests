@@ -8,7 +8,7 @@ fn refusal(line: Str) -> Text {
 }
 
 test "any arrow divides the sides, with or without spaces" {
-  expect sides(each("H2 + O2 -> H2O", "H2+O2->H2O", " H2+ O2\t= H2O ", "H2 +O2 → H2O"))
+  expect sides(each("H2 + O2 -> H2O", "H2+O2->H2O", " H2  + O2\t= H2O ", "H2 +O2 → H2O"))
     == "left H2, left O2, right H2O"
   expect sides("H2O (l) -> H2O (g) ") == "left H2O (l), right H2O (g)"
   expect sides("Na^++Cl^-->NaCl(s)") == "left Na^+, left Cl^-, right NaCl(s)"
