@@ -87,3 +87,78 @@ test "any other plus needs no space before it" with scenarios {
     expect run_command("", input: input) == CommandResult { stdout }
   })
 }
+
+test "a count of 1 is refused, unless its substance has another slip" with scenarios {
+  with_tool(() => {
+    input = """
+      Mg + HC1 -> MgC12 + H2
+      Cu1·8S + O2 -> CuO + SO2
+      C₁H₄ + O₂ → CO₂ + H₂O
+      Na + H2O -> Na(OH)1 + H2
+      Cu1.8S + O2 -> CuO + SO2
+      Na1+ + Cl^- -> NaCl
+      C6H12 + H^+ -> C6H13^+
+      """
+    stdout = """
+      1. Mg + HC1 -> MgC12 + H2
+         Not understood: line 1, column 8: leave out a count of 1 (Cl has the letter l, and counts must be whole numbers).
+
+      2. Cu1·8S + O2 -> CuO + SO2
+         Not understood: line 2, column 3: leave out a count of 1 (Cl has the letter l, and counts must be whole numbers).
+
+      3. C₁H₄ + O₂ → CO₂ + H₂O
+         Not understood: line 3, column 2: leave out a count of 1 (Cl has the letter l, and counts must be whole numbers).
+
+      4. Na + H2O -> Na(OH)1 + H2
+         Not understood: line 4, column 19: leave out a count of 1 (Cl has the letter l, and counts must be whole numbers).
+
+      5. Cu1.8S + O2 -> CuO + SO2
+         Not understood: line 5, column 4: counts must be whole numbers, and a hydrate is typed as CuSO4*5H2O.
+
+      6. Na1+ + Cl^- -> NaCl
+         Not understood: line 6, column 4: a charge needs a ^, as in Na^+ or SO4^2-.
+
+      7. C6H12 + H^+ -> C6H13^+
+         Not understood: line 7, column 20: type C6H^3+ for a charge of 3, or C6H13^1+ for a charge of 1.
+
+      """
+    stderr = "balance: equations that need a look: 7 of 7\n"
+    expect run_command("", input: input) == CommandResult { exit_code: 1, stdout, stderr }
+  })
+}
+
+test "a 1 is read in a hydrate's number, a longer count or a charge" with scenarios {
+  with_tool(() => {
+    input = """
+      CaSO4*1H2O -> CaSO4 + H2O
+      C12H22O11 -> C + H2O
+      Cu¹⁺ → Cu²⁺ + Cu
+      """
+    stdout = """
+      1. CaSO4*1H2O -> CaSO4 + H2O
+         Balanced: CaSO4*1H2O -> CaSO4 + H2O
+                   left  right
+           Ca         1      1
+           S          1      1
+           O          5      5
+           H          2      2
+           charge     0      0
+
+      2. C12H22O11 -> C + H2O
+         Balanced: C12H22O11 -> 12 C + 11 H2O
+                   left  right
+           C         12     12
+           H         22     22
+           O         11     11
+           charge     0      0
+
+      3. Cu¹⁺ → Cu²⁺ + Cu
+         Balanced: 2 Cu¹⁺ -> Cu²⁺ + Cu
+                   left  right
+           Cu         2      2
+           charge    +2     +2
+
+      """
+    expect run_command("", input: input) == CommandResult { stdout }
+  })
+}
