@@ -77,3 +77,61 @@ test "any other plus joins two substances" (seed: u64) {
     }
   }
 }
+
+const count_of_one =
+  "leave out a count of 1 (Cl has the letter l, and counts must be whole numbers)"
+
+// Returns a formula in two pieces for each place that a count could be, with no count there.
+fn around_each_count(edit rng: Rng) -> List<(Text, Text)> {
+  outline = random_outline(edit rng)
+  var pieces = List<(Text, Text)>()
+  for at, c in outline.bytes {
+    if c != '#' { continue }
+    start = with_counts(outline[..at], edit rng)
+    pieces.push((start, with_counts(outline[at + 1..], edit rng)))
+  }
+
+  pieces
+}
+
+test "the first count of 1 is refused, wherever it stands" (seed: u64) {
+  var rng = random.new(seed)
+  (before, after) = random_setting(edit rng)
+  for (start, end) in around_each_count(edit rng) {
+    ending = one_of(edit rng, ["", "N1", "·8S", "^1-", "²⁺", "(aq)", " (s)"])
+    for one in ["1", "₁"] {
+      for plus in [" + ", "+", "+ "] {
+        check_refused(before + start, "{one}{end}{ending}{plus}{after}", count_of_one)
+      }
+
+      check_refused(start, "{one}{end}{ending}->Ar", count_of_one)
+      check_refused("Ar -> {start}", "{one}{end}{ending}", count_of_one)
+    }
+  }
+}
+
+test "a count of 1 doesn't change the reason for another slip in its substance" (seed: u64) {
+  var rng = random.new(seed)
+  for (start, end) in around_each_count(edit rng) {
+    for slip in "L (II) (S) N02 N1.5 N1,5 N₁2 N42^- ^3 ^+2 + - +(aq) ) (N".words() {
+      // A 7 is as wide as a 1, and the formula has no other.
+      with_seven = refusal("{start}7{end}N{slip} -> Ar")
+      expect with_seven.cut(':') is (column, some(reason))
+        and refusal("{start}1{end}N{slip} -> Ar") == "{column}:{reason.replace("7", "1")}"
+    }
+  }
+}
+
+test "both ways to type an ion whose caret came late are accepted" (seed: u64) {
+  var rng = random.new(seed)
+  body = random_body(edit rng) + one_of(edit rng, ["H", "Cl", "(OH)", "[CN]"])
+  for (count, meant) in [("1", ""), ("2", "2"), ("10", "10"), ("11", "11"), ("21", "21")] {
+    (triple, single) = ("{body}{meant}^3+", "{body}{count}3^1+")
+    check_refused(
+      body + count,
+      "3^+ -> Ar",
+      "type {triple} for a charge of 3, or {single} for a charge of 1",
+    )
+    expect refusal("{triple} -> {single}") == "accepted"
+  }
+}
