@@ -28,6 +28,7 @@
     plain characters alone.
 14. A + that touches a formula with no charge or state, and has a space after it, as in `NH4+ OH^-`,
     never gets an answer until I've said what I mean.
+15. Nor does a count of exactly 1, plain or subscript, as in `HC1` or `Cu1·8S`.
 
 ## Other rules
 - A coefficient that's typed in a worksheet's equation is refused.
@@ -45,6 +46,9 @@
   that spells another formula. For that rule, a hydrate's parts count together.
 - A line reports only its first slip. An ion that can't be read to the end of its charge, such as
   `Hg2^+2` or `[Cu2^+]`, gets the reason for that, and not the one for a misplaced caret.
+- But a count of 1 is reported only if its substance, up to the next + or arrow, has no other slip. So
+  `Cu1.8S` is refused for its point, and `HC1 + CL2` for its 1.
+- The ion that's suggested for a misplaced caret doesn't gain a count of 1: `C6H13^+` gets `C6H^3+`.
 - A substance that's written twice, such as a catalyst on both sides, counts as two. That gives
   several independent balances.
 - Any of Unicode's line breaks ends a line, including a lone CR. Any other blank character, such as

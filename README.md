@@ -36,6 +36,9 @@ A + with a space after it needs one before it too, unless it follows a charge or
 `NH4+ OH^-` is refused, since the + could be a charge, and so is `H2+ O2`. `H2(g)+ O2` and `H2+O2` are
 read. That's the limit of this check: `NH4+OH^-` has a neutral NH4.
 
+A count of 1 is refused, since `HC1` is usually a scanned `HCl`, and `Cu1·8S` has a decimal. A 1 is
+fine in a charge or after a hydrate's dot, as in `I3^1-` and `CaSO4*1H2O`.
+
 `Cu2^+` and `SO42^-` are refused, since the last digit could be a count or the charge. Type `Cu^2+`
 for a charge of 2, or `Cu2^1+` for a charge of 1. An ion is refused when all three of these are true,
 even a real one such as `I3^-`:

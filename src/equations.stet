@@ -55,8 +55,17 @@ fn read_side(edit input: Scanner, side: Side, edit substances: List<Substance>) 
 
 // Reads a formula, and refuses the slips that depend on what follows it.
 fn read_substance(edit input: Scanner) -> Formula {
+  start = input.offset()
   formula = formulas.read_formula(edit input)
   if has_bare_charge(input) { fail input.error("a charge needs a ^, as in Na^+ or SO4^2-") }
+
+  // Any other slip in the substance is reported instead, such as the point in Cu1.8S.
+  if formula.find_count_of_one() is some(at) and is_substance_end(input) {
+    fail input.error_at(
+      start + at,
+      "leave out a count of 1 (Cl has the letter l, and counts must be whole numbers)",
+    )
+  }
 
   // The plus in NH4+ OH^- could be a charge, or could join two substances.
   if input.rest.starts_with("+ ") and formula.charge == 0 and not formula.has_state() {
@@ -71,14 +80,13 @@ fn read_substance(edit input: Scanner) -> Formula {
 // Whether the formula that was just read is followed by a sign that's meant as a charge. We don't
 // accept one, since the 3 in Fe3+ would be a charge while the 4 in NH4+ counts atoms.
 fn has_bare_charge(take input: Scanner) -> Bool {
-  if input.eat("+") {
-    return input.skip_to_token() is none
-      or eat_arrow(edit input)
-      or input.eat("+")
-      or input.eat("(aq)")
-  }
+  if input.eat("+") { return is_substance_end(input) or input.eat_token("(aq)") }
 
   not eat_arrow(edit input) and input.eat("-")
+}
+
+fn is_substance_end(take input: Scanner) -> Bool {
+  input.skip_to_token() is none or eat_arrow(edit input) or input.eat("+")
 }
 
 fn eat_arrow(edit input: Scanner) -> Bool { arrows.any(arrow => input.eat(arrow)) }

@@ -31,6 +31,19 @@ pub fn Formula.is_formatted(self) -> Bool {
   @text.chars.any(c => Style.subscript.digits.has(c) or is_superscript(c))
 }
 
+// Returns where its text first has a count of exactly 1. That's seldom meant: HC1 is a scanner's
+// HCl, and Cu1·8S has a raised decimal point.
+pub fn Formula.find_count_of_one(self) -> Size? {
+  var input = scan.new(@text)
+  while input.next() is some(previous) {
+    if previous is not 'A'..='Z' | 'a'..='z' | ')' | ']' { continue }
+    at = input.offset()
+    if input.eat_chars_while(c => c is '0'..='9' | '₀'..='₉') is "1" | "₁" { return at }
+  }
+
+  none
+}
+
 // Reads the formula that comes next, and leaves `input` just after it.
 pub fn read_formula(edit input: Scanner) -> Formula {
   start = input.offset()
@@ -207,14 +220,23 @@ fn refuse_late_charge(input: Scanner, start: Size, charge_start: Size) {
 
   at = body.size - 1
   (before, digit) = (body[..at], body[at..])
-  is_long_count = before.bytes.last() is some('0'..='9')
+  is_long_count = ends_in_digit(before)
   if is_long_count or outer_unit_count(before) == 1 {
+    // C6H13^+ gets C6H^3+, since a count of 1 would be refused in its turn.
+    ion = if before.strip_suffix("1") is some(rest) and not ends_in_digit(rest) {
+      rest
+    } else {
+      before
+    }
+
     fail input.error_at(
       start + at,
-      "type {before}^{digit}{sign} for a charge of {digit}, or {body}^1{sign} for a charge of 1",
+      "type {ion}^{digit}{sign} for a charge of {digit}, or {body}^1{sign} for a charge of 1",
     )
   }
 }
+
+fn ends_in_digit(text: Str) -> Bool { text.bytes.last() is some('0'..='9') }
 
 // Counts the symbols and bracketed groups that aren't inside a group.
 fn outer_unit_count(formula: Str) -> Int {

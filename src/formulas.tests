@@ -364,13 +364,21 @@ test "an ion whose caret comes one place late is refused, with both ways to type
   charge: ChargeDigit,
 ) {
   group = draft.group.typed()
-  for body in [last.typed(), "({group})", "[{group}]", "{draft.body()}{last.typed()}{count}"] {
+  units = [
+    (last.typed(), ""),
+    ("({group})", ""),
+    ("[{group}]", ""),
+    ("{draft.body()}{last.typed()}", "{count}"),
+  ]
+  for (unit, digits) in units {
+    body = unit + digits
+    suggested = if digits == "1" { unit } else { body }
     for sign in ["+", "-"] {
       mistyped = "{body}{charge}^{sign}{draft.state.text}"
       expect atoms_if_accepted(mistyped) is none
 
       // A draft may have a slip of its own, such as a count that's too large.
-      (meant, spelled) = ("{body}^{charge}{sign}", "{body}{charge}^1{sign}")
+      (meant, spelled) = ("{suggested}^{charge}{sign}", "{body}{charge}^1{sign}")
       expect refusal(mistyped)
         == if check_against_plain_reader(spelled) {
           "{body.char_count() + 1}: type {meant} for a charge of {charge}, "

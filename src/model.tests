@@ -15,12 +15,14 @@ type Column = List<Int>
 
 fn Species.is_electron(self) -> Bool { @carbon + @hydrogen + @oxygen == 0 }
 
+fn counted(unit: Str, count: Subscript) -> Text {
+  if count <= 1 { unit.repeat(count) } else { "{unit}{count}" }
+}
+
 fn Species.typed(self) -> Text {
   if @is_electron() { return "e^-" }
 
-  var text = "C".repeat(@carbon)
-  if @hydrogen > 0 { text.add("H{@hydrogen}") }
-  if @oxygen > 0 { text.add("(O){@oxygen}") }
+  var text = "C".repeat(@carbon) + counted("H", @hydrogen) + counted("(O)", @oxygen)
   if @charge != 0 {
     text.add(if @charge > 0 { "^1+" } else { "^1-" })
   }

@@ -25,6 +25,10 @@ fn counts(formula: Str) -> Map<Text, Int> {
   Map.of(found.entry_list(), entry => (entry.key, entry.value.to_int() else panic("it's small")))
 }
 
+fn with_count(symbol: Str, count: Int) -> Text {
+  if count == 1 { symbol } else { "{symbol}{count}" }
+}
+
 fn with_charge(body: Str, charge: Int) -> Text {
   if charge == 0 { body } else { "{body}^{charge.abs()}{if charge > 0 { "+" } else { "-" }}" }
 }
@@ -32,8 +36,13 @@ fn with_charge(body: Str, charge: Int) -> Text {
 fn random_formula(edit rng: Rng, symbols: [Text]) -> Text {
   var body = ""
   for _ in 0..=rng.below(4) {
-    body.add("{symbols[rng.below(symbols.size)]}{1 + rng.below(20)}")
-    if rng.below(5) == 0 { body = "({body}){2 + rng.below(3)}" }
+    symbol = symbols[rng.below(symbols.size)]
+    body.add(with_count(symbol, 1 + rng.below(20)))
+
+    // Brackets around a lone I or V would make an oxidation state.
+    if rng.below(5) == 0 and not plain_reader.is_ambiguous("({body})2") {
+      body = "({body}){2 + rng.below(3)}"
+    }
   }
 
   if rng.below(6) == 0 { body.add("*{2 + rng.below(11)}H2O") }
@@ -60,8 +69,10 @@ fn planted_equation(edit rng: Rng) -> List<Term> {
   }
 
   charge = surplus.swap_remove("charge") else 0
-  left = surplus.filter_map((symbol, n) => if n < 0 { "{symbol}{-n}" } else { none }).join("")
-  right = surplus.filter_map((symbol, n) => if n > 0 { "{symbol}{n}" } else { none }).join("")
+  left =
+    surplus.filter_map((symbol, n) => if n < 0 { with_count(symbol, -n) } else { none }).join("")
+  right =
+    surplus.filter_map((symbol, n) => if n > 0 { with_count(symbol, n) } else { none }).join("")
   terms.push(Term { formula: "Xe{left}(g)", is_left: true })
   terms.push(Term { formula: with_charge("Xe{right}", charge), is_left: false })
   terms

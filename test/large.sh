@@ -16,7 +16,7 @@ grep -qF 'there are 498 independent balances' out
 test "$(grep -c 'Example' out)" = 3
 
 # A hundred formulas, each written twice. Switching any one of them would do.
-awk 'BEGIN { for (n = 0; n < 200; n++) printf "S%d + ", n % 100 + 1; print "O2 -> O3" }' > twice
+awk 'BEGIN { for (n = 0; n < 200; n++) printf "S%d + ", n % 100 + 2; print "O2 -> O3" }' > twice
 code=0
 "$PROGRAM" twice > out 2> err || code=$?
 test "$code" = 1
