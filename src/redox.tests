@@ -263,3 +263,51 @@ test "a half-reaction that lacks half in its label is told so" with scenarios {
     expect run_command("", input: input) == CommandResult { exit_code: 1, stdout, stderr }
   })
 }
+
+test "a half-reaction's examples have electrons, if any answer does" with scenarios {
+  with_tool(() => {
+    input = """
+      O2 -> H2O2 (acidic half)
+      O2 -> H2O2 (acidic)
+      CrO4^2- -> Cr2O7^2- (acidic half)
+      """
+    stdout = """
+      1. O2 -> H2O2 (acidic half)
+         No single answer: there are 2 independent balances.
+         Any positive coefficients that balance it, with electrons, are correct.
+         Example 1: O2 + 2 H^+ + 2 e^- -> H2O2
+                   left  right
+           O          2      2
+           H          2      2
+           charge     0      0
+         Example 2: 2 O2 + 2 H^+ + 2 H2O + 2 e^- -> 3 H2O2
+                   left  right
+           O          6      6
+           H          6      6
+           charge     0      0
+         Example 3: O2 + 4 H2O -> 3 H2O2 + 2 H^+ + 2 e^-
+                   left  right
+           O          6      6
+           H          8      8
+           charge     0      0
+
+      2. O2 -> H2O2 (acidic)
+         Balanced: O2 + 2 H2O -> 2 H2O2
+                   left  right
+           O          4      4
+           H          4      4
+           charge     0      0
+
+      3. CrO4^2- -> Cr2O7^2- (acidic half)
+         Balanced: 2 CrO4^2- + 2 H^+ -> Cr2O7^2- + H2O
+                   left  right
+           Cr         2      2
+           O          8      8
+           H          2      2
+           charge    -2     -2
+
+      """
+    stderr = "balance: equations that need a look: 1 of 3\n"
+    expect run_command("", input: input) == CommandResult { exit_code: 1, stdout, stderr }
+  })
+}
