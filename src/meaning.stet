@@ -129,6 +129,28 @@ pub spec fn has_no_answer(equation: Equation) -> Bool {
   every mixture: Mixture { not is_answer(equation, mixture.amounts) }
 }
 
+// Some answer has this substance, on one side or the other.
+pub spec fn can_take_part(equation: Equation, at: Int) -> Bool {
+  any mixture: Mixture {
+    is_answer(equation, mixture.amounts) and (mixture.amounts.get(at) else 0) != 0
+  }
+}
+
+pub spec fn is_electron(substance: Substance) -> Bool {
+  substance.formula.atoms.is_empty() and substance.formula.charge == -1
+}
+
+// Electrons may be added, and some answer has them.
+pub spec fn can_add_electrons(equation: Equation) -> Bool {
+  any at, substance in equation.substances {
+    substance.is_optional and is_electron(substance) and can_take_part(equation, at)
+  }
+}
+
+pub spec fn has_electrons(equation: Equation) -> Bool {
+  any substance in equation.substances { is_electron(substance) }
+}
+
 pub spec data Factor { value: Int }
 
 pub spec fn is_multiple(amounts: [Int], coefficients: [Int]) -> Bool {

@@ -222,6 +222,12 @@ fn leftovers(columns: [Column], additions: [Column]) -> List<Column> {
   leftovers(rest[..columns.size], rest[columns.size..])
 }
 
+// Whether the other additions aren't enough to complete this mixture of the typed substances.
+fn needs_electrons(columns: [Column], additions: [Column], mixture: [Int]) -> Bool {
+  rest = leftovers(columns, additions.filter(column => column != ion(0, 0, -1).column()))
+  [0, 1, 2, 3].any(quantity => surplus(rest, mixture, quantity) != 0)
+}
+
 // The typed substances come first on their sides.
 fn typed_coefficients(balance: Balance, left_count: Int, right_count: Int) -> List<Int> {
   start = balance.equation.substances.count(substance => substance.side is :left)
@@ -229,10 +235,9 @@ fn typed_coefficients(balance: Balance, left_count: Int, right_count: Int) -> Li
 }
 
 fn check_completed(left: [Species], right: [Species], ending: Ending) -> Text {
-  columns = leftovers(
-    left.map(each => each.column()) + right.map(each => negated(each.column())),
-    addable(ending, left + right),
-  )
+  typed_columns = left.map(each => each.column()) + right.map(each => negated(each.column()))
+  additions = addable(ending, left + right)
+  columns = leftovers(typed_columns, additions)
 
   equation = equations.parse("{skeleton(left, right)} {ending.text}")
   is_possible = unusable(columns).is_empty()
@@ -248,8 +253,11 @@ fn check_completed(left: [Species], right: [Species], ending: Ending) -> Text {
       expect is_possible and independent >= 2 and independent == rank(basic_balances(columns))
       mixtures = examples.map(example => typed_coefficients(example, left.size, right.size))
       expect Set.of(mixtures).size == 3
+      can_have_electrons =
+        basic_balances(columns).any(mixture => needs_electrons(typed_columns, additions, mixture))
       for mixture in mixtures {
         for quantity in 0..4 { expect surplus(columns, mixture, quantity) == 0 }
+        expect needs_electrons(typed_columns, additions, mixture) == can_have_electrons
       }
 
       "several"

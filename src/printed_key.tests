@@ -344,6 +344,8 @@ fn skeleton_of(shown: Str) -> Text {
   shown.lines()[0].words().filter(word => word.to_int() is none).join(" ")
 }
 
+fn has_electrons(terms: [Term]) -> Bool { terms.any(term => term.formula == "e^-") }
+
 fn check_completed(terms: [Term], label: Str) {
   entry = entries_for(["{typed(terms)} ({label})"])[0]
   right = right_completions(terms, label)
@@ -366,12 +368,17 @@ fn check_completed(terms: [Term], label: Str) {
   additions = addable(terms, label).map(formula => Term { formula, is_left: true })
   count = independent_balances(terms + additions)
   expect entry.starts_with("No single answer: there are {count} independent balances.\n")
+  needs_electrons = has_electrons(additions) and right.any(((each, _)) => has_electrons(each))
+  condition = if needs_electrons { ", with electrons," } else { "" }
+  expect entry.lines()[1] == "Any positive coefficients that balance it{condition} are correct."
+
   examples = entry.split_text("Example ").list()[1..].map(example => example["1: ".size..])
   expect Set.of(examples.map(example => "{example}")).size == 3
   for example in examples {
     (completed, _) = right.first_where(((each, _)) => typed(each) == skeleton_of(example))
       else panic("an example is a right completion")
     _ = recount(completed, example)
+    expect has_electrons(completed) or not needs_electrons
   }
 }
 
@@ -389,6 +396,7 @@ test "real skeletons get what a student would, under each label" with scenarios 
     ("MnO4^- Cl^-", "MnO2(s) Cl2"),
     ("MnO4^- H2O2", "Mn^2+ O2"),
     ("ClO3^-", "Cl2"),
+    ("H2O2", "O2"),
     ("Cl2 HOH", "Cl^- ClO3^- H3O^+"),
   )
   terms = left.words().map(formula => Term { formula, is_left: true })

@@ -65,6 +65,7 @@ pub spec fn is_true(verdict: Verdict, equation: Equation) -> Bool {
       and meaning.has_independent_balances(equation, independent)
       and meaning.has_different_answers(equation)
       and are_different_examples(balances, equation)
+      and if meaning.can_add_electrons(equation) { all_have_electrons(balances) }
     :impossible(options) => meaning.has_no_answer(equation)
       and (not options.is_empty() or meaning.is_hopeless(equation))
       and every repair in options { is_sound(repair, equation) }
@@ -80,6 +81,10 @@ pub spec fn are_different_examples(balances: [Balance], equation: Equation) -> B
           or earlier.equation.substances != balance.equation.substances
       }
   }
+}
+
+pub spec fn all_have_electrons(balances: [Balance]) -> Bool {
+  every balance in balances { meaning.has_electrons(balance.equation) }
 }
 
 pub spec fn is_sound(repair: Repair, equation: Equation) -> Bool {
