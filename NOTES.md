@@ -29,6 +29,7 @@
 14. A + that touches a formula with no charge or state, and has a space after it, as in `NH4+ OH^-`,
     never gets an answer until I've said what I mean.
 15. Nor does a count of exactly 1, plain or subscript, as in `HC1` or `Cu1·8S`.
+16. When a half-reaction can have electrons, every example has them.
 
 ## Other rules
 - A coefficient that's typed in a worksheet's equation is refused.
@@ -77,6 +78,8 @@
   the advice is to switch it, and not to drop it so that it can be added.
 - Anything with the atoms and charge of `H3O^+`, such as `OH3^+`, counts as H^+. It doesn't count as H2O.
 - Lowest terms, the limit of 64 bits and the order of the examples all count what's added.
+- If I typed e^- myself, the label can't add it, so the line above the examples doesn't say "with
+  electrons". Otherwise it does if any answer has them, even one that's too large to check.
 - Advice names only substances that I typed. An element gets no "appears only on" line if it's in a
   substance that may be added to this equation.
 - Advice is given even if it leaves nothing of mine on one side. For `H2 -> O2 (acidic)`, O2 would

@@ -102,6 +102,9 @@ End an equation with a space and one of these labels, and the program adds what'
   and `H2O(g)` count as H2O. `H3O^+` counts as H^+ too.
 - Each substance that may be added counts once toward the independent balances. So
   `Cu + Ag^+ -> Cu^2+ + Ag (half)` has no single answer, and its examples differ in their electrons.
+- Under "No single answer", if e^- may be added and some right completion has it, every example has
+  it, and the entry says that coefficients that balance it "with electrons" are correct. So
+  `O2 -> H2O2 (acidic half)` gets `O2 + 2 H^+ + 2 e^- -> H2O2` first.
 - "Can't be balanced as written" means that no completion works. If `(acidic half)` would work in
   place of `(acidic)`, or `(basic half)` in place of `(basic)`, the entry says so.
 
@@ -156,6 +159,8 @@ include the additions, and "Can't be balanced" means that no way of adding them 
 
 - A completed equation has each of your substances on the side where you typed it. Anything else in
   it is one of those that may be added, on one side only.
+- "No single answer" says "with electrons" just when they may be added and some right completion has
+  them. Every example then has them.
 - A change names only substances that you typed, and keeps at least one of them.
 - The program's finding that an equation can, or can't, be balanced as a half-reaction is right.
   That it looks into this for the right labels, and then tells you, is only tested.

@@ -110,6 +110,45 @@ fn each_varies_alone(equation: Equation, is_free: [Bool], basis: [Blend]) -> Boo
   true
 }
 
+// If any of the balances uses this substance, then some answer does, so long as there's an answer.
+pub fn shows_can_take_part(equation: Equation, at: Size, balances: [Blend], answer: Blend) -> Bool {
+  require at < equation.substances.size
+  claim if result { meaning.can_take_part(equation, at) }
+
+  change = balances.first_where(blend => blends.sign_in(blend, at) != 0) else return false
+  if not blends.all_balance(equation, [change]) or not is_positive_balance(equation, answer) {
+    return false
+  }
+
+  proof changed_answer_uses(
+    equation,
+    mixture_of(answer, equation),
+    mixture_of(change, equation).amounts,
+    at,
+  )
+  true
+}
+
+// If a law has a factor for just one substance, then no balance uses that.
+pub fn shows_takes_no_part(equation: Equation, at: Size, ties: Ties) -> Bool {
+  claim if result { not meaning.can_take_part(equation, at) }
+
+  none_tied = List.filled(equation.substances.size, false)
+  for derivation in ties.derivations {
+    factors = laws.derive(equation, derivation)
+    if lone_unknown(factors, none_tied) != at { continue }
+    prove every mixture: Mixture {
+      if is_balanced(equation, mixture.amounts) { mixture.amounts[at] == 0 }
+    } by {
+      laws.lone_term(factors, mixture.amounts, at)
+    }
+
+    return true
+  }
+
+  false
+}
+
 pub fn is_positive_balance(equation: Equation, blend: Blend) -> Bool {
   claim if result { is_answer(equation, mixture_of(blend, equation).amounts) }
 

@@ -71,3 +71,18 @@ test "an optional substance has to be tied too" {
   expect shows_only_answer(iron, [1, 1, -1], ties([false, true, false], ["Fe:1", "charge:1"]))
   expect not shows_only_answer(iron, [1, 1, -1], ties([false, true, false], ["Fe:1"]))
 }
+
+test "a substance can take part only if a true balance uses it, and there's an answer" {
+  silver = equations.parse("Cu + Ag^+ -> Cu^2+ + Ag (half)")
+  (oxidation, answer) = (blend("1 _ 1 _ -2"), blend("1 2 1 2"))
+  expect shows_can_take_part(silver, 4, [answer, oxidation], answer)
+  expect not shows_can_take_part(silver, 4, [blend(each("1 2 1 2 0", "1 _ 1 _ -1"))], answer)
+  expect not shows_can_take_part(silver, 4, [oxidation], oxidation)
+}
+
+test "a substance takes no part only if a law has it alone" {
+  evidence = ties([false, true, false], ["O:1", "charge:1"])
+  expect shows_takes_no_part(equations.parse("O2 -> O3 (half)"), 2, evidence)
+  expect not shows_takes_no_part(equations.parse("O2 -> O3 (half)"), 1, evidence)
+  expect not shows_takes_no_part(equations.parse("O2 -> O^2- (half)"), 2, evidence)
+}

@@ -141,6 +141,19 @@ proof fn changed_answer_differs(
   prove answer.amounts[used] * other.amounts[unused] != answer.amounts[unused] * other.amounts[used]
 }
 
+// If the answer doesn't use the substance, then a multiple of it plus the change does.
+proof fn changed_answer_uses(equation: Equation, answer: Mixture, change: [Int], used: Int) {
+  require is_answer(equation, answer.amounts), is_balanced(equation, change)
+  require 0 <= used < change.size, change[used] != 0
+  claim meaning.can_take_part(equation, used)
+
+  spec times = outweighing(change)
+  spec other = Mixture { amounts: combined(times, answer.amounts, 1, change) }
+  balances_combine(equation, times, answer.amounts, 1, change)
+  prove is_answer(equation, other.amounts)
+  prove answer.amounts[used] != 0 or other.amounts[used] != 0
+}
+
 spec fn outweighing(amounts: [Int]) -> Int {
   claim result > 0 and every amount in amounts { result + amount > 0 }
 

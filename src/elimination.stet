@@ -91,6 +91,17 @@ pub fn System.is_always_zero(self, column: Size) -> Bool {
   )
 }
 
+// Finds the first free column that this pivot's unknown changes with, and returns its place among
+// the free ones.
+pub fn System.first_dependence_of(self, pivot: Size) -> Size? {
+  row = try @rows.first_where(each => each.pivot == pivot)
+  is_free = @free_columns()
+  List
+    .filled_by(@column_count, column => Size(column))
+    .filter(column => is_free[column])
+    .find_where(column => not row.entries[column].is_zero())
+}
+
 // Returns the solution in which the free columns, in order, have these values.
 pub fn System.solution(self, free_values: [Int]) -> List<Fraction> {
   require free_values.size == @freedom()

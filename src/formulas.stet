@@ -26,6 +26,8 @@ const numerals: List<Text> = ["I", "II", "III", "IV", "V", "VI", "VII", "VIII"]
 
 pub fn Formula.has_state(self) -> Bool { states.any(state => @text.ends_with(state)) }
 
+pub fn Formula.is_electron(self) -> Bool { @atoms.is_empty() and @charge == -1 }
+
 // Whether it has a subscript or a superscript.
 pub fn Formula.is_formatted(self) -> Bool {
   @text.chars.any(c => Style.subscript.digits.has(c) or is_superscript(c))

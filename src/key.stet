@@ -72,16 +72,22 @@ fn explanation(equation: Equation, verdict: Verdict) -> Text {
 
   match verdict {
     :single(balance) => "Balanced: {with_tally(balance)}"
-    :several(independent, examples) => several_answers(independent, examples)
+    :several(independent, examples, with_electrons) =>
+      several_answers(independent, examples, with_electrons)
     :impossible(options) => no_answer(equation, options)
   }
 }
 
-fn several_answers(independent: Int, examples: [Balance]) -> Text {
-  claim reports_several(result, independent, examples)
+fn several_answers(independent: Int, examples: [Balance], with_electrons: Bool) -> Text {
+  claim reports_several(result, independent, examples, with_electrons)
 
   var text = "No single answer: there are {independent} independent balances.\n"
-  text.add("Any positive coefficients that balance it are correct.\n")
+  if with_electrons {
+    text.add("Any positive coefficients that balance it, with electrons, are correct.\n")
+  } else {
+    text.add("Any positive coefficients that balance it are correct.\n")
+  }
+
   spec opening = text
   shown = examples.map(example => with_tally(example))
   for at, example in shown {

@@ -28,12 +28,18 @@ spec fn reports(text: [u8], verdict: Verdict) -> Bool {
     :single(balance) => any shown: Text {
       text == "Balanced: " + shown and layout.shows(shown, balance)
     }
-    :several(independent, examples) => reports_several(text, independent, examples)
+    :several(independent, examples, with_electrons) =>
+      reports_several(text, independent, examples, with_electrons)
     :impossible(_) => text.starts_with("Can't be balanced as written.\n")
   }
 }
 
-spec fn reports_several(text: [u8], independent: Int, examples: [Balance]) -> Bool {
+spec fn reports_several(
+  text: [u8],
+  independent: Int,
+  examples: [Balance],
+  with_electrons: Bool,
+) -> Bool {
   any shown: List<Text> {
     shown.size == examples.size
       and every at, example in examples { layout.shows(shown[at], example) }
@@ -41,13 +47,21 @@ spec fn reports_several(text: [u8], independent: Int, examples: [Balance]) -> Bo
         == "No single answer: there are "
           + signed_decimal(independent)
           + " independent balances.\n"
-          + "Any positive coefficients that balance it are correct.\n"
+          + what_is_correct(with_electrons)
           + numbered_examples(shown)
           + if examples.size < 3 {
             "Examples that were too large to check are left out.\n"
           } else {
             ""
           }
+  }
+}
+
+spec fn what_is_correct(with_electrons: Bool) -> [u8] {
+  if with_electrons {
+    "Any positive coefficients that balance it, with electrons, are correct.\n"
+  } else {
+    "Any positive coefficients that balance it are correct.\n"
   }
 }
 

@@ -132,9 +132,9 @@ fn check_against_model(left: [Species], right: [Species]) -> Text {
       expect is_possible and basic_balances(columns) == [balance.coefficients]
       "single"
     }
-    :several(independent, examples) => {
+    :several(independent, examples, with_electrons) => {
       expect is_possible and independent >= 2 and independent == rank(basic_balances(columns))
-      expect Set.of(examples.map(example => example.coefficients)).size == 3
+      expect Set.of(examples.map(example => example.coefficients)).size == 3 and not with_electrons
       for example in examples {
         for quantity in 0..4 { expect surplus(columns, example.coefficients, quantity) == 0 }
       }
@@ -249,12 +249,13 @@ fn check_completed(left: [Species], right: [Species], ending: Ending) -> Text {
       expect is_possible and basic_balances(columns) == [combined(1, typed, 0, typed)]
       "single"
     }
-    :several(independent, examples) => {
+    :several(independent, examples, with_electrons) => {
       expect is_possible and independent >= 2 and independent == rank(basic_balances(columns))
       mixtures = examples.map(example => typed_coefficients(example, left.size, right.size))
       expect Set.of(mixtures).size == 3
       can_have_electrons =
         basic_balances(columns).any(mixture => needs_electrons(typed_columns, additions, mixture))
+      expect with_electrons == can_have_electrons
       for mixture in mixtures {
         for quantity in 0..4 { expect surplus(columns, mixture, quantity) == 0 }
         expect needs_electrons(typed_columns, additions, mixture) == can_have_electrons

@@ -1,5 +1,6 @@
 // Decides what the key should say about an equation.
-import ./audit
+import ./audit { Ties }
+import ./blends { Blend }
 import ./completion { is_completion }
 import ./conservation
 import ./elimination { System, Trace }
@@ -16,7 +17,8 @@ pub const example_count = 3
 pub type Verdict =
   | single(Balance)
   // There are fewer than `example_count` examples only if the others were too large to check.
-  | several(independent: Int, examples: List<Balance>)
+  // `with_electrons` means that they may be added and some answer has them, so each example does.
+  | several(independent: Int, examples: List<Balance>, with_electrons: Bool)
   | impossible(List<Repair>)
 
 // Fails with a recount.Rejection if the verdict can't be checked, or turns out to be wrong.
@@ -61,11 +63,12 @@ pub spec fn is_true(verdict: Verdict, equation: Equation) -> Bool {
       is_completion(balance, equation, mixture.amounts)
         and meaning.is_only_answer(equation, mixture.amounts)
     }
-    :several(independent, balances) => independent >= 2
+    :several(independent, balances, with_electrons) => independent >= 2
       and meaning.has_independent_balances(equation, independent)
       and meaning.has_different_answers(equation)
       and are_different_examples(balances, equation)
-      and if meaning.can_add_electrons(equation) { all_have_electrons(balances) }
+      and with_electrons == meaning.can_add_electrons(equation)
+      and if with_electrons { all_have_electrons(balances) }
     :impossible(options) => meaning.has_no_answer(equation)
       and (not options.is_empty() or meaning.is_hopeless(equation))
       and every repair in options { is_sound(repair, equation) }
@@ -110,19 +113,35 @@ fn checked_several(equation: Equation, system: System) -> Verdict {
   independent = system.freedom()
   ties = conservation.ties(equation, system)
   answer = conservation.found_balance(system, equation.positions())
-  if not audit.shows_several(equation, independent, ties, conservation.basis(system), answer) {
-    fail Rejection.wrong
-  }
+  basis = conservation.basis(system)
+  if not audit.shows_several(equation, independent, ties, basis, answer) { fail Rejection.wrong }
 
-  :several(independent, checked_examples(equation, system))
+  electrons = checked_electrons(equation, ties, basis, answer)
+  :several(independent, checked_examples(equation, system, electrons), electrons is not none)
 }
 
-fn checked_examples(equation: Equation, system: System) -> List<Balance> {
+// Returns the position of the electrons that may be added, unless no answer has any.
+fn checked_electrons(equation: Equation, ties: Ties, basis: [Blend], answer: Blend) -> Size? {
+  claim if succeeds { (result is not none) == meaning.can_add_electrons(equation) }
+
+  for at, substance in equation.substances {
+    if not substance.is_optional or not substance.formula.is_electron() { continue }
+    if audit.shows_can_take_part(equation, at, basis, answer) { return at }
+    if not audit.shows_takes_no_part(equation, at, ties) { fail Rejection.wrong }
+  }
+
+  none
+}
+
+fn checked_examples(equation: Equation, system: System, electrons: Size?) -> List<Balance> {
   claim if succeeds { are_different_examples(result, equation) }
+  claim if succeeds and electrons is not none { all_have_electrons(result) }
 
   var balances = List<Balance>()
-  for amounts in examples.small_solutions(system, equation.required()) {
+  for amounts in examples.small_solutions(system, equation.required(), used: electrons) {
     balance = completion.checked(equation, amounts) catch :too_large { continue }
+    has_electrons = balance.equation.substances.any(substance => substance.formula.is_electron())
+    if electrons is not none and not has_electrons { fail Rejection.wrong }
     if balances.any(
       earlier => earlier.coefficients == balance.coefficients
         and earlier.equation.substances == balance.equation.substances

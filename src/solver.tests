@@ -25,13 +25,13 @@ test "textbook equations get their textbook answers" {
 }
 
 test "several independent balances are counted, with examples" {
-  expect verdict("KClO3 + HCl -> KCl + ClO2 + Cl2 + H2O") is :several(2, shown)
+  expect verdict("KClO3 + HCl -> KCl + ClO2 + Cl2 + H2O") is :several(2, shown, _)
     and shown.size == 3
     and shown[0].coefficients == [2, 4, 2, 2, 1, 2]
-  expect verdict("C + H2 -> CH4 + C2H6 + C3H8") is :several(3, _)
+  expect verdict("C + H2 -> CH4 + C2H6 + C3H8") is :several(3, _, _)
 
   // A catalyst can have any coefficient.
-  expect verdict("H2O2 + MnO2 -> H2O + O2 + MnO2") is :several(2, _)
+  expect verdict("H2O2 + MnO2 -> H2O + O2 + MnO2") is :several(2, _, _)
 }
 
 test "no answer is given if a coefficient would be zero or negative" {
@@ -47,14 +47,14 @@ test "coefficients or totals beyond 64 bits are refused" {
 }
 
 test "several balances are still reported if their examples are too large" {
-  expect verdict("H4294967297 + C -> H4294967296 + C") is :several(2, shown) and shown.is_empty()
+  expect verdict("H4294967297 + C -> H4294967296 + C") is :several(2, shown, _) and shown.is_empty()
 }
 
 // Returns the one answer, or else the examples.
 fn completions(line: Str, label: Label) -> List<Text> {
   balances: List<Balance> = match solve(equations.parse(line).labelled(label)) {
     :single(balance) => [balance]
-    :several(_, shown) => shown
+    :several(_, shown, _) => shown
     :impossible(_) => []
   }
 
@@ -70,16 +70,36 @@ test "a skeleton is completed with what its label allows" {
 }
 
 test "each substance that may be added counts once among the independent balances" {
-  expect solve(equations.parse("MnO4^- + H2O2 -> Mn^2+ + O2").labelled(:acidic)) is :several(2, _)
-  expect solve(equations.parse("Cu + Ag^+ -> Cu^2+ + Ag").labelled(:half)) is :several(2, _)
+  expect solve(equations.parse("MnO4^- + H2O2 -> Mn^2+ + O2").labelled(:acidic))
+    is :several(2, _, _)
+  expect solve(equations.parse("Cu + Ag^+ -> Cu^2+ + Ag").labelled(:half)) is :several(2, _, _)
 }
 
 test "examples may differ in what's added and where, which counts toward their size" {
   expect completions("Cu + Ag^+ -> Cu^2+ + Ag", :half) == [
     "Cu + Ag^+ -> Cu^2+ + Ag + e^-",
-    "Cu + 2 Ag^+ -> Cu^2+ + 2 Ag",
     "Cu + 3 Ag^+ + e^- -> Cu^2+ + 3 Ag",
+    "2 Cu + Ag^+ -> 2 Cu^2+ + Ag + 3 e^-",
   ]
+}
+
+test "three examples have electrons, even if the first ones that are tried don't" {
+  // With this many independent balances, few are tried, and equal amounts need no electrons.
+  gases = "He + Ne + Ar + Kr + Xe + Rn + N2 + F2"
+  line = each(
+    "{gases} + Na + Ag^+ -> {gases} + Na^+ + Ag (half)",
+    "Na + Ag^+ + {gases} -> Na^+ + Ag + {gases} (half)",
+    "Cu + Ag^+ + {gases} -> Ag + Cu^2+ + {gases} (half)",
+  )
+  expect verdict(line) is :several(10, shown, true)
+    and shown.count(example => layout.with_tally(example).contains("e^-")) == 3
+}
+
+test "electrons are asked for only if they may be added, and some answer of any size has them" {
+  expect verdict("C + O2 -> CO + CO2 (half)") is :several(2, [_, _, _], false)
+  expect verdict("O2 + e^- -> H2O2 (acidic half)") is :several(2, [_, _, _], false)
+  expect verdict("O₂ → H₂O₂ (basic half)") is :several(2, [_, _, _], true)
+  expect verdict("H4294967297 + C -> H4294967296 + C^+ (half)") is :several(2, [], true)
 }
 
 test "what's added is in lowest terms too, and within 64 bits" {
@@ -150,7 +170,7 @@ SlipperyGo is Fractions {
 fn gist(line: Str) -> Text {
   match (verdict(line) catch _ { return "refused" }) {
     :single(balance) => "{balance.coefficients}"
-    :several(independent, _) => "{independent} independent"
+    :several(independent, _, with_electrons) => "{independent} independent, {with_electrons}"
     :impossible(options) => "{options}"
   }
 }
@@ -165,6 +185,8 @@ test "no single slip in the arithmetic gives a wrong verdict" {
     "H2 + H -> Ar",
     "Cr2O7^2- -> Cr^3+ (acidic half)",
     "MnO4^- -> Mn^2+ (basic)",
+    "C -> C2 + C3 + C4 + C5 + C6 + C7 + C8 + C9 + C10 + C11 (half)",
+    "C -> C2 + C3 + C4 + C5 + C6 + C7 + C8 + C9 + C10 + C^+ (half)",
   )
   right = gist(line)
   expect right != "refused"
