@@ -166,6 +166,36 @@ test "other ions need no 1 in their charge" with scenarios {
   })
 }
 
+test "advice to switch two substances says that other changes may work" with scenarios {
+  with_tool(() => {
+    input = """
+      SO2 + NH3 + H2 + N2 + NO -> S8
+      NO + NH3 + H2 + N2 + SO2 -> S8
+      """
+    stdout = """
+      1. SO2 + NH3 + H2 + N2 + NO -> S8
+         Can't be balanced as written.
+         H2 and NO would have to switch to the right side.
+         Other changes may work too.
+         O appears only on the left side, in SO2 and NO.
+         N appears only on the left side, in NH3, N2 and NO.
+         H appears only on the left side, in NH3 and H2.
+
+      2. NO + NH3 + H2 + N2 + SO2 -> S8
+         Can't be balanced as written.
+         NO and H2 would have to switch to the right side.
+         Or else NO and NH3 would have to switch to the right side.
+         Other changes may work too.
+         N appears only on the left side, in NO, NH3 and N2.
+         O appears only on the left side, in NO and SO2.
+         H appears only on the left side, in NH3 and H2.
+
+      """
+    stderr = "balance: equations that need a look: 2 of 2\n"
+    expect run_command("", input: input) == CommandResult { exit_code: 1, stdout, stderr }
+  })
+}
+
 test "a comment that ends in a lone CR doesn't hide the equation after it" with scenarios {
   with_tool(() => {
     expect run_command("", input: "# Redox\rCu + Ag^+ -> Cu^2+ + Ag\r")
