@@ -283,6 +283,63 @@ test "each different change is offered once, in the order that it was found" (se
   })
 }
 
+const other_changes = "Other changes may work too."
+
+// Returns an equation of different substances, with all but one on the same side.
+fn lopsided_equation(edit rng: Rng) -> List<Term> {
+  var formulas = "SO2 NH3 H2 N2 NO S8 H2O H2S".words().list()
+  rng.shuffle(edit formulas)
+  is_left = rng.below(2) == 0
+  List.filled_by(4 + rng.below(3), at => Term {
+    formula: formulas[at],
+    is_left: is_left == (at > 0),
+  })
+}
+
+// Tries every set of at most that many substances, and returns the switches that work.
+fn working_switches(terms: [Term], most: Int) -> List<List<Term>> {
+  var working = List<List<Term>>()
+  for code in 1..(1 << terms.size) {
+    moves = List.filled_by(terms.size, at => ((code >> at) & 1) == 1)
+    changed = List.filled_by(terms.size, at => Term {
+      ..terms[at],
+      is_left: terms[at].is_left != moves[at],
+    })
+
+    if moves.count(is_moved => is_moved) > most
+        or changed.all(term => term.is_left == changed[0].is_left) {
+      continue
+    }
+
+    if solver.can_be_balanced(equations.parse(typed(changed))) { working.push(changed) }
+  }
+
+  working
+}
+
+test "advice that misses as small a switch says that other changes may work" (seed: u64)
+    with scenarios {
+  var rng = random.new(seed)
+  sheet = List
+    .filled_by(4, _ => lopsided_equation(edit rng))
+    .filter(terms => not solver.can_be_balanced(equations.parse(typed(terms))))
+  with_tool(() => {
+    for terms in sheet {
+      lines = entries_for([typed(terms)])[0].lines().map(line => "{line}")
+      offered =
+        lines.filter(line => line.contains(" would have to ") and not line.starts_with("Every "))
+      most = offered.map(line => steps_in(line).count(((_, change)) => change != "drop out")).max()
+        else 0
+      mended = offered.map(line => following(line, terms))
+      expect lines.has(other_changes)
+        or working_switches(terms, max(most, 1)).all(each => mended.has(each))
+
+      expect lines.count(line => line == other_changes) == if most >= 2 { 1 } else { 0 }
+      expect most < 2 or lines[1 + offered.size] == other_changes
+    }
+  })
+}
+
 test "a one-sided element's formulas are each named once, where they first come" (seed: u64)
     with scenarios {
   var rng = random.new(seed)
