@@ -18,7 +18,9 @@
    never wrapped or rounded.
 7. A bad equation doesn't cost me the rest of the key, or shift its numbering.
 8. An ion such as `Cu2^+` or `SO42^-` never gets an answer until I've said which ion I mean.
-9. I'm never offered the same change twice, and no different change is lost.
+9. I'm never offered the same change twice, and leaving out repeats loses no different change.
+   The list may be incomplete. If any alternative switches two or more substances, the last one is
+   followed by "Other changes may work too."
 10. A completed equation really balances. It has all my substances where I typed them, and besides
     them only what its label allows, each on one side at most. Rules 1 to 9 hold with a label too.
 11. An equation with no label has nothing added, and its entry never mentions a label.
@@ -60,7 +62,7 @@
   may exist. Any that's too large to check is left out, even if none is left, and the entry says so.
 - Where there's a choice of what to switch, the key lists alternatives, with dropping out first.
 - Every way to mend an equation by switching just one substance is listed. If it takes more, the sets
-  that are listed work and have no needless member, but a smaller set may exist.
+  that are listed work and have no needless member, but other sets may work too, even smaller ones.
 - An alternative is left out if it names the same formulas as an earlier one, as many times each and
   with the same changes, in whatever order. If both copies of a substance must change, both are named.
 - Two formulas are the same only if they're typed the same. So `H2O`, `H₂O`, `HOH`, `H2O(l)` and

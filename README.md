@@ -114,7 +114,7 @@ End an equation with a space and one of these labels, and the program adds what'
 |-|-|
 | Balanced | This is the only answer, apart from its multiples. |
 | No single answer | There are several independent balances, as for `C + O2 -> CO + CO2`. It says how many, and shows three examples, unless they're too large to check. A student may correctly give another. |
-| Can't be balanced as written | It names the substances that would have to drop out or switch sides, as H2O would in `NaOH + HCl + H2O -> NaCl`. If there's a choice, each alternative is given once. |
+| Can't be balanced as written | It names the substances that would have to drop out or switch sides, as H2O would in `NaOH + HCl + H2O -> NaCl`. It may list alternatives, and doesn't repeat any. If one of them switches two or more substances, it adds "Other changes may work too", and the list may depend on the order that you typed them in. |
 | Refused | A coefficient or a total is too large to check: beyond 9,223,372,036,854,775,807. Or, if it says so, the program caught a fault of its own. |
 | Not understood | It gives the line, the column and the reason. |
 
@@ -152,7 +152,7 @@ only if the following is true. src/meaning.stet has the exact definitions.
 | Each change that's found for it | With the change, the equation can be balanced, though it may have several answers. Each substance that the change names has to be dropped or switched, unless you switch one that the change doesn't. |
 | No change is found | No dropping or switching would help. |
 
-The examples and the changes are right, but needn't be the smallest there are.
+The examples and the changes are right, but needn't be the smallest there are, or the only ones.
 
 With a label, the table covers every way to place what may be added. So the coefficients and the tally
 include the additions, and "Can't be balanced" means that no way of adding them works. Also:
@@ -197,8 +197,8 @@ It isn't proved that the program finishes, or that it never crashes.
   way, apart from how their formulas are printed.
 - Reading a label, and which substances it then allows: that they're the table's, in its order after
   yours, with the right states and style, and that none was typed already.
-- The sentences that name a change or a one-sided element, and that every way to mend an equation by
-  switching one substance is listed.
+- The sentences that name a change or a one-sided element, when "Other changes may work too" is said,
+  and that every way to mend an equation by switching one substance is listed.
 - That each line of the worksheet reaches the key, whatever its line breaks and spaces, and the exit
   codes.
 

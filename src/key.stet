@@ -107,10 +107,14 @@ fn no_answer(equation: Equation, options: [Repair]) -> Text {
   claim if succeeds { result.starts_with("Can't be balanced as written.\n") }
 
   var text = "Can't be balanced as written.\n"
-  for at, repair in alternatives.without_repeats(equation, options) {
+  offered = alternatives.without_repeats(equation, options)
+  for at, repair in offered {
     if at > 0 { text.add("Or else ") }
     text.add("{advice(equation, repair)}.\n")
   }
+
+  // The search finds every way to switch one substance, but not every way to switch several.
+  if offered.any(repair => repair.switched.size >= 2) { text.add("Other changes may work too.\n") }
 
   if options.is_empty() {
     text.add("Every substance would have to drop out, and switching sides wouldn't help.\n")

@@ -102,6 +102,7 @@ test "the same advice isn't given again in another order" {
     Can't be balanced as written.
     O2, Ar, Ar and O2 would have to drop out.
     Or else Ar and O2 would have to switch to the left side.
+    Other changes may work too.
     Ar appears only on the right side, in Ar.
     """
 }
@@ -165,6 +166,7 @@ test "a half-reaction is suggested last, if it has one answer or several, of any
     Can't be balanced as written.
     Cu would have to switch to the right side, and Cu^2+ would have to switch to the left side.
     Or else Fe would have to switch to the right side, and Fe^2+ would have to switch to the left side.
+    Other changes may work too.
     As a half-reaction it can be balanced: label it (acidic half).
     """
   expect warning("Fe4294967297 -> Fe4294967296^1+ (acidic)").ends_with("label it (acidic half).")
