@@ -162,3 +162,73 @@ test "a 1 is read in a hydrate's number, a longer count or a charge" with scenar
     expect run_command("", input: input) == CommandResult { stdout }
   })
 }
+
+test "a decimal is refused at its point" with scenarios {
+  with_tool(() => {
+    input = """
+      CaSO4*0.5H2O + H2O -> CaSO4*2H2O
+      Na2CO3*1.5H2O2 -> Na2CO3 + H2O2
+      Fe0.95O + O2 -> Fe2O3
+      CuS04.5H2O -> CuSO4 + H2O
+      """
+    stdout = """
+      1. CaSO4*0.5H2O + H2O -> CaSO4*2H2O
+         Not understood: line 1, column 8: counts must be whole numbers, and a hydrate is typed as CuSO4*5H2O.
+
+      2. Na2CO3*1.5H2O2 -> Na2CO3 + H2O2
+         Not understood: line 2, column 9: counts must be whole numbers, and a hydrate is typed as CuSO4*5H2O.
+
+      3. Fe0.95O + O2 -> Fe2O3
+         Not understood: line 3, column 4: counts must be whole numbers, and a hydrate is typed as CuSO4*5H2O.
+
+      4. CuS04.5H2O -> CuSO4 + H2O
+         Not understood: line 4, column 4: a number can't start with 0 (oxygen is the letter O).
+
+      """
+    stderr = "balance: equations that need a look: 4 of 4\n"
+    expect run_command("", input: input) == CommandResult { exit_code: 1, stdout, stderr }
+  })
+}
+
+test "a slip in a charge gets a reason that's about the charge" with scenarios {
+  with_tool(() => {
+    input = """
+      Cu^0 -> Cu^2+ (half)
+      Cu⁰ → Cu²⁺ (half)
+      Fe³+ -> Fe (half)
+      Fe^3⁺ -> Fe (half)
+      Fe^³⁺ -> Fe (half)
+      Ca^++ -> Ca (half)
+      Ca⁺⁺ → Ca (half)
+      S -> S^-- (half)
+      """
+    stdout = """
+      1. Cu^0 -> Cu^2+ (half)
+         Not understood: line 1, column 4: a charge can't start with 0 (leave it out if there's none).
+
+      2. Cu⁰ → Cu²⁺ (half)
+         Not understood: line 2, column 3: a charge can't start with 0 (leave it out if there's none).
+
+      3. Fe³+ -> Fe (half)
+         Not understood: line 3, column 4: a charge can't mix plain characters and superscripts.
+
+      4. Fe^3⁺ -> Fe (half)
+         Not understood: line 4, column 5: a charge can't mix plain characters and superscripts.
+
+      5. Fe^³⁺ -> Fe (half)
+         Not understood: line 5, column 4: a charge can't mix plain characters and superscripts.
+
+      6. Ca^++ -> Ca (half)
+         Not understood: line 6, column 5: a charge has one sign, as in Ca^2+.
+
+      7. Ca⁺⁺ → Ca (half)
+         Not understood: line 7, column 4: a charge has one sign, as in Ca^2+.
+
+      8. S -> S^-- (half)
+         Not understood: line 8, column 9: a charge has one sign, as in Ca^2+.
+
+      """
+    stderr = "balance: equations that need a look: 8 of 8\n"
+    expect run_command("", input: input) == CommandResult { exit_code: 1, stdout, stderr }
+  })
+}
