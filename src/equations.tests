@@ -24,6 +24,11 @@ test "a charge without a caret is refused" {
   expect refusal("Ca^++ -> Ca") == "5: {message}"
 }
 
+test "a charge with no sign isn't said to mix styles, even if an arrow touches it" {
+  expect refusal(each("O² -> O", "O²->O", "O²(g) -> O", "O^ -> O"))
+    == "3: expected + or -, as in Na^+ or SO4^2-"
+}
+
 test "a misplaced caret is reported at its digit, unless another slip comes first" {
   message = "type Cu^2+ for a charge of 2, or Cu2^1+ for a charge of 1"
   expect refusal("CuSO4·5H2O → Cu2^+ + SO42^- + h2o") == "16: {message}"

@@ -135,3 +135,66 @@ test "both ways to type an ion whose caret came late are accepted" (seed: u64) {
     expect refusal("{triple} -> {single}") == "accepted"
   }
 }
+
+test "a decimal is refused at its point, wherever it stands" (seed: u64) {
+  var rng = random.new(seed)
+  reason = "counts must be whole numbers, and a hydrate is typed as CuSO4*5H2O"
+  decimals = [("0", ".5"), ("1", ".05"), ("20", ".0"), ("", ".5")]
+  for (start, end) in around_each_count(edit rng) {
+    for (whole, fraction) in decimals[..] + [("₀", ".₉₅"), ("₁", ".8")] {
+      check_refused(start + whole, "{fraction}{end} -> Ar", reason)
+    }
+
+    // These have a 0 and a dot too, but no decimal.
+    for slip in ["04.5H2O", "0.H2O"] {
+      check_refused(
+        start,
+        "{slip}{end} -> Ar",
+        "a number can't start with 0 (oxygen is the letter O)",
+      )
+    }
+  }
+
+  salt = random_body(edit rng) + one_of(edit rng, ["*", "·"])
+  for (whole, fraction) in decimals { check_refused(salt + whole, "{fraction}H2O -> Ar", reason) }
+}
+
+// Checks each charge on a drawn formula, with each thing that could follow it. A | marks the
+// column.
+fn check_charges(seed: u64, charges: Str, reason: Str) {
+  var rng = random.new(seed)
+  (before, after) = random_setting(edit rng)
+  body = random_body(edit rng) + one_of(edit rng, ["N", "N₂", "(CN)"])
+  for charge in charges.words() {
+    (read, some(rest)) = charge.cut('|') else panic("it marks a column")
+    for state in ["", "(aq)", " (g)"] {
+      for next in ["", " + {after}", "+{after}", " -> Ar", "->Ar"] {
+        check_refused("{before}{body}{read}", "{rest}{state}{next}", reason)
+      }
+    }
+  }
+}
+
+test "a charge that starts with 0 is called that" (seed: u64) {
+  check_charges(
+    seed,
+    "^|0 ^|0+ ^|02- |⁰ |⁰⁻ |⁰²⁺",
+    "a charge can't start with 0 (leave it out if there's none)",
+  )
+}
+
+test "a charge in two styles is called that" (seed: u64) {
+  check_charges(
+    seed,
+    "³|+ ²|- ¹|2⁺ ³|^+ ^3|⁺ ^|⁻ ^|³⁺ ^|²- ^1|²+",
+    "a charge can't mix plain characters and superscripts",
+  )
+}
+
+test "a charge with a second sign is called that" (seed: u64) {
+  check_charges(
+    seed,
+    "^+|+ ^-|- ^+|- ^2+|+ ^+|++ ^-|-- ⁺|⁺ ⁻|⁻ ²⁻|⁺ ⁺|+ ^-|⁻",
+    "a charge has one sign, as in Ca^2+",
+  )
+}
