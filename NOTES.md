@@ -40,6 +40,10 @@
   charge in plain characters with no caret.
 - One count is all plain or all subscript, so `H₂0`, `SO₄2⁻` and `C1₂` are refused. One charge is all
   plain after a caret, or all superscript with none, so `Fe³+`, `Fe^3⁺` and `Fe^³⁺` are refused.
+- A decimal count or hydrate's number is refused at its point, even if it starts with 0 or is inside
+  brackets. A 0 that isn't followed by a point and a digit, as in `CuS04.5H2O`, is reported as a slip for O.
+- A charge that starts with 0, mixes the styles or has a second sign is told just that. A + after a
+  charge joins two substances if a formula follows it, as in `Na^++Cl^-`.
 - The number after a hydrate's dot is in plain digits, so `CuSO₄·₅H₂O` is refused.
 - A slip's reason shows charges with a caret, even if I pasted them in superscript.
 - Oxidation states are refused. That goes for any Roman numeral from I to VIII that's alone in

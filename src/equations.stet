@@ -57,6 +57,10 @@ fn read_side(edit input: Scanner, side: Side, edit substances: List<Substance>) 
 fn read_substance(edit input: Scanner) -> Formula {
   start = input.offset()
   formula = formulas.read_formula(edit input)
+  if formula.charge != 0 and not formula.has_state() and has_second_sign(input) {
+    fail input.error("a charge has one sign, as in Ca^2+")
+  }
+
   if has_bare_charge(input) { fail input.error("a charge needs a ^, as in Na^+ or SO4^2-") }
 
   // Any other slip in the substance is reported instead, such as the point in Cu1.8S.
@@ -85,6 +89,13 @@ fn has_bare_charge(take input: Scanner) -> Bool {
   not eat_arrow(edit input) and input.eat("-")
 }
 
+// Whether the sign that was just read has another after it. The + that joins Na^++Cl^- isn't one.
+fn has_second_sign(take input: Scanner) -> Bool {
+  has_bare_charge(input)
+    or input.peek() is some('⁺' | '⁻')
+    or (input.eat("+") and formulas.eat_state(edit input))
+}
+
 fn is_substance_end(take input: Scanner) -> Bool {
   input.skip_to_token() is none or eat_arrow(edit input) or input.eat("+")
 }
@@ -92,11 +103,7 @@ fn is_substance_end(take input: Scanner) -> Bool {
 fn eat_arrow(edit input: Scanner) -> Bool { arrows.any(arrow => input.eat(arrow)) }
 
 fn unexpected(input: Scanner, wanted: Str) -> scan.ParseError {
-  // We don't take a dot for a hydrate's, since Fe1.5O2 would then have ten oxygen atoms.
-  if input.rest.starts_with(".") {
-    return input.error("counts must be whole numbers, and a hydrate is typed as CuSO4*5H2O")
-  }
-
+  if input.rest.starts_with(".") { return input.error(formulas.reason_for_dot) }
   input.error("expected {wanted}")
 }
 

@@ -21,7 +21,8 @@ test "a charge without a caret is refused" {
   expect refusal("Ag+ -> Ag") == "3: {message}"
   expect refusal("Ag -> Ag+") == "9: {message}"
   expect refusal("Cl- -> Cl2") == "3: {message}"
-  expect refusal("Ca^++ -> Ca") == "5: {message}"
+  expect refusal("Ca++ -> Ca") == "3: {message}"
+  expect refusal("Ca^++ -> Ca") == "5: a charge has one sign, as in Ca^2+"
 }
 
 test "a charge with no sign isn't said to mix styles, even if an arrow touches it" {

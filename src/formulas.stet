@@ -24,6 +24,9 @@ const states: List<Text> = ["(s)", "(l)", "(g)", "(aq)"]
 // The oxidation states that are also spelled with symbols, those of iodine and vanadium.
 const numerals: List<Text> = ["I", "II", "III", "IV", "V", "VI", "VII", "VIII"]
 
+// We don't take a dot for a hydrate's, since Fe1.5O2 would then have ten oxygen atoms.
+pub const reason_for_dot = "counts must be whole numbers, and a hydrate is typed as CuSO4*5H2O"
+
 pub fn Formula.has_state(self) -> Bool { states.any(state => @text.ends_with(state)) }
 
 pub fn Formula.is_electron(self) -> Bool { @atoms.is_empty() and @charge == -1 }
@@ -57,7 +60,7 @@ pub fn read_formula(edit input: Scanner) -> Formula {
 
   var atoms = read_atoms(edit input)
   while input.eat("*") or input.eat("·") {
-    molecules = read_number(edit input, :plain)
+    molecules = read_copies(edit input, :plain)
     water = read_atoms(edit input)
     add_atoms(edit atoms, water, molecules, input)
   }
@@ -65,7 +68,7 @@ pub fn read_formula(edit input: Scanner) -> Formula {
   charge_start = input.offset()
   charge = read_charge(edit input)
   refuse_late_charge(input, start, charge_start)
-  skip_state(edit input)
+  _ = eat_state(edit input)
   Formula { text: input.text_since(start), atoms, charge }
 }
 
@@ -125,10 +128,12 @@ fn state_ahead(input: Scanner) -> Text? {
 }
 
 // A state may have spaces before it, as in "H2O (l)".
-fn skip_state(edit input: Scanner) {
+pub fn eat_state(edit input: Scanner) -> Bool {
   var ahead = copy input
   ahead.skip_while(" ")
-  if states.any(state => ahead.eat(state)) { input = ahead }
+  if not states.any(state => ahead.eat(state)) { return false }
+  input = ahead
+  true
 }
 
 fn read_symbol(edit input: Scanner) -> Text {
@@ -149,7 +154,7 @@ fn digit_style(input: Scanner) -> Style? {
 // Reads the count after a symbol or a closing bracket.
 fn read_count(edit input: Scanner) -> Count {
   style: Style = if digit_style(input) == :subscript { :subscript } else { :plain }
-  count = read_number(edit input, style)
+  count = read_copies(edit input, style)
 
   // Otherwise H₂0 would be twenty hydrogen atoms, and SO₄2^- would have 42 of oxygen.
   if digit_style(input) is some(:plain | :subscript) {
@@ -159,14 +164,26 @@ fn read_count(edit input: Scanner) -> Count {
   count
 }
 
-// Reads a number, which is 1 if it's left out.
-fn read_number(edit input: Scanner, style: Style) -> Count {
+// Reads how many there are of an atom, a group or a hydrate's molecule.
+fn read_copies(edit input: Scanner, style: Style) -> Count {
   start = input.offset()
-  first = read_digit(edit input, style) else return 1
+  number = read_number(edit input, style)
+  if is_at_decimal_point(input) { fail input.error(reason_for_dot) }
 
   // Otherwise C02, a common slip for CO2, would be two carbon atoms.
-  var number = Count.of(first)
-    else fail input.error_at(start, "a number can't start with 0 (oxygen is the letter O)")
+  number else fail input.error_at(start, "a number can't start with 0 (oxygen is the letter O)")
+}
+
+fn is_at_decimal_point(take input: Scanner) -> Bool {
+  input.eat(".") and digit_style(input) is some(:plain | :subscript)
+}
+
+// Reads a number, which is 1 if it's left out. If it starts with 0, this reads only that, and
+// returns none.
+fn read_number(edit input: Scanner, style: Style) -> Count? {
+  start = input.offset()
+  first = read_digit(edit input, style) else return 1
+  var number = try Count.of(first)
   while read_digit(edit input, style) is some(digit) {
     number = number.checked_mul(10)?.checked_add(digit)
       else fail input.error_at(start, "this number is too large to check")
@@ -196,15 +213,28 @@ fn is_superscript(c: Char) -> Bool { c is '⁺' | '⁻' or Style.superscript.dig
 
 // Reads a number and then its sign.
 fn read_signed(edit input: Scanner, style: Style, plus: Str, minus: Str) -> Int {
+  start = input.offset()
   size = read_number(edit input, style)
+    else fail input.error_at(start, "a charge can't start with 0 (leave it out if there's none)")
   is_positive = input.eat(plus)
   if not is_positive and not input.eat(minus) {
+    if changes_style(input, style) {
+      fail input.error("a charge can't mix plain characters and superscripts")
+    }
+
     fail input.error("expected + or -, as in Na^+ or SO4^2-")
   }
 
   if digit_style(input) is not none { fail input.error("a charge's sign comes last, as in SO4^2-") }
 
   if is_positive { size } else { -size }
+}
+
+// Whether a charge that began in this style goes on in the other. The - of an arrow is no sign.
+fn changes_style(input: Scanner, style: Style) -> Bool {
+  next = input.peek() else return false
+  if style is :plain { return is_superscript(next) }
+  next is '0'..='9' | '+' | '-' | '^' and not input.rest.starts_with("->")
 }
 
 // Fails if the ion that was just read, from `start`, may have its charge's number in its last

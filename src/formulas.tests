@@ -70,10 +70,12 @@ test "a charge may be in superscript, with no caret" {
 test "a slip in a superscript gets the reason that it gets after a caret" {
   expect refusal(each("Fe⁺³", "Fe⁺3", "NH⁺₄", "H^+²"))
     == "4: a charge's sign comes last, as in SO4^2-"
-  expect refusal(each("O²", "O²-", "O^²⁻", "H^⁺", "O²2⁻"))
-    == "3: expected + or -, as in Na^+ or SO4^2-"
-  expect refusal("Fe^3⁺") == refusal("Fe^3")
-  expect refusal(each("Fe⁰", "Fe⁰²⁺")) == "3: a number can't start with 0 (oxygen is the letter O)"
+  expect refusal("O²") == "3: expected + or -, as in Na^+ or SO4^2-"
+  expect refusal(each("O²-", "O^²⁻", "H^⁺", "O²2⁻"))
+    == "3: a charge can't mix plain characters and superscripts"
+  expect refusal("Fe^3⁺") == "5: a charge can't mix plain characters and superscripts"
+  expect refusal(each("Fe⁰", "Fe⁰²⁺"))
+    == "3: a charge can't start with 0 (leave it out if there's none)"
   expect refusal("H⁹²²³³⁷²⁰³⁶⁸⁵⁴⁷⁷⁵⁸⁰⁸⁺") == "2: this number is too large to check"
 }
 
