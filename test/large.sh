@@ -87,3 +87,15 @@ test "$(grep -cF '2 Cr₂O₇²⁻ + C₂H₅OH + 16 H⁺ -> 4 Cr³⁺ + 2 CO₂
 awk 'BEGIN { for (i = 0; i < 1000000; i++) printf "H₂"; print "²⁺ → H₂ (half)" }' > sheet
 "$PROGRAM" sheet > out
 grep -qF 'H₂²⁺ + 2 e⁻ -> 1000000 H₂' out
+
+# A million counts and then a stray 1, and a wide half-reaction whose every example needs electrons.
+{
+  awk 'BEGIN { for (i = 0; i < 1000000; i++) printf "H₁₁"; print "C1 → H₂" }'
+  echo "$(cat wide) + H^+ + H^- (half)"
+} > sheet
+code=0
+"$PROGRAM" sheet > out 2> err || code=$?
+test "$code" = 1
+grep -qF 'column 3000002: leave out a count of 1' out
+grep -qF 'that balance it, with electrons, are correct.' out
+test "$(grep 'Example' out | grep -cF 'e^-')" = 3
