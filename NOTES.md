@@ -1,9 +1,10 @@
 # Notes
 
 ## Open questions about the spec
-- Should `Cu2⁺` and `SO42⁻` be refused? A superscript sign alone is a charge of 1, but on a partly
-  formatted sheet the plain digit could be the charge. So rule 8 holds, and they're refused wherever
-  `^+` or `^-` would be. That includes `I3⁻`, but not `NH4⁺`, `I₃⁻` or `I₃^-`.
+- Should `Ca^++ Cl^-` be refused? It's read as `Ca^+` and `Cl^-`, like `Na^++Cl^-` and `Al³⁺+ e⁻`, since
+  rule 14 covers only a formula with no charge. If `Ca^2+` was meant, the key is wrong.
+- When an older reason outranks those of rules 14 and 15, is that within the substance or the whole
+  line? It's taken to be the substance. So `NH4+ OH-` is refused for its +, and `HC1 + CL2` for its 1.
 
 ## Rules that must always hold
 1. An equation that's shown as balanced has the same atoms and charge on both sides, and its tally
@@ -17,7 +18,8 @@
 6. A number that's too large to check, which means beyond a signed 64-bit number, is refused, and
    never wrapped or rounded.
 7. A bad equation doesn't cost me the rest of the key, or shift its numbering.
-8. An ion such as `Cu2^+` or `SO42^-` never gets an answer until I've said which ion I mean.
+8. An ion such as `Cu2^+` or `SO42^-` never gets an answer until I've said which ion I mean. Nor
+   do `Cu2⁺`, `SO42⁻` and `I3⁻`, whose plain digit could be the charge too.
 9. I'm never offered the same change twice, and leaving out repeats loses no different change.
    The list may be incomplete. If any alternative switches two or more substances, the last one is
    followed by "Other changes may work too."
@@ -30,7 +32,7 @@
     plain characters alone.
 14. A + that touches a formula with no charge or state, and has a space after it, as in `NH4+ OH^-`,
     never gets an answer until I've said what I mean.
-15. Nor does a count of exactly 1, plain or subscript, as in `HC1` or `Cu1·8S`.
+15. A count of exactly 1, plain or subscript, as in `HC1` or `Cu1·8S`, never gets an answer.
 16. When a half-reaction can have electrons, every example has them.
 
 ## Other rules
@@ -49,12 +51,12 @@
 - Oxidation states are refused. That goes for any Roman numeral from I to VIII that's alone in
   brackets, and for `(S)` where a state could stand, since each could be a label or atoms. So
   2-iodopropane is `CH3CHICH3`, not `CH3CH(I)CH3`.
-- The refusal of an ion such as `Cu2^+`, whose rule is in README.md, is the only warning of a slip
-  that spells another formula. For that rule, a hydrate's parts count together.
+- Rules 8, 14 and 15 give the only warnings of a slip that spells another formula. For rule 8, whose
+  details are in README.md, a hydrate's parts count together.
 - A line reports only its first slip. An ion that can't be read to the end of its charge, such as
   `Hg2^+2` or `[Cu2^+]`, gets the reason for that, and not the one for a misplaced caret.
 - But a count of 1 is reported only if its substance, up to the next + or arrow, has no other slip. So
-  `Cu1.8S` is refused for its point, and `HC1 + CL2` for its 1.
+  `Cu1.8S` is refused for its point.
 - The ion that's suggested for a misplaced caret doesn't gain a count of 1: `C6H13^+` gets `C6H^3+`.
 - A substance that's written twice, such as a catalyst on both sides, counts as two. That gives
   several independent balances.

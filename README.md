@@ -30,7 +30,7 @@ Give it a file with one equation on each line, or pipe them in:
 | States, which are copied to the key | `NaCl(s)`, `H2O (l)`, `O2(g)`, `Na^+(aq)` |
 
 Leave the coefficients out, and oxidation states too: type `CuSO4`, and not `Cu(II)SO4`. Blank lines,
-and lines that start with `#`, are skipped.
+and lines that start with `#`, are skipped, even a question that's numbered `#1`.
 
 A + with a space after it needs one before it too, unless it follows a charge or a state. So
 `NH4+ OH^-` is refused, since the + could be a charge, and so is `H2+ O2`. `H2(g)+ O2` and `H2+O2` are
@@ -47,8 +47,12 @@ even a real one such as `I3^-`:
 - Just before the charge is a count in plain digits, whose last digit is 2 to 9.
 - That count has two or more digits, or all that comes before it is one symbol or one bracketed group.
 
-So `NH4^+`, `Al(OH)4^-` and `C60^-` are fine. Other slips that spell a formula, such as `FeSCN2^+` or
-`CuIISO4`, are counted as typed, and only the tally shows them.
+So `NH4^+`, `Al(OH)4^-` and `C60^-` are fine.
+
+Other slips that spell a formula are counted as typed, and only the tally shows them. That goes for
+`FeSCN2^+`, `CuIISO4`, `MgC12`, `Cu₂⁺`, `NO³⁻`, `MnO41^-`, `VO2^+` and `Cu2·5S`. **A label can hide such a
+slip,** since what it adds makes up the difference. `MnO41^- + Fe^2+ -> Mn^2+ + Fe^3+ (acidic)` is
+"Balanced" with 79 Fe^2+, where `MnO4^-` needs 5.
 
 ## Pasting subscripts and superscripts
 
@@ -119,7 +123,8 @@ End an equation with a space and one of these labels, and the program adds what'
 | Not understood | It gives the line, the column and the reason. |
 
 The exit code is 0 if every equation has a single answer, 1 if any needs a look, 2 if the input
-can't be read or has no equations, and 3 if the key couldn't be written.
+can't be read or has no equations, and 3 if the key couldn't be written. 101 means that the program
+crashed, as it does if the process that starts Go is killed. It then prints a message and no key.
 
 ## How it works
 
@@ -130,9 +135,10 @@ which puts it on the right, or 0. The result isn't trusted. src/recount.stet cou
 again, from the formulas, and src/audit.stet and src/repair_audit.stet check the solver's evidence
 for its verdict. Those three make no calls to Go.
 
-Ten thousand ordinary equations take about three seconds. The slow job is finding what has to switch
-sides in one enormous equation: 30 random substances took a second, 45 took 20 seconds, and 60 took
-more than 100.
+Ten thousand ordinary equations take about three seconds. "No single answer" is much slower, because
+of the search for examples. Each takes about a hundred times as long, so a large question bank of them
+can take minutes. The slowest job is finding what has to switch sides in one enormous equation: 30
+random substances took a second, 45 took 20 seconds, and 60 took more than 100.
 
 ## What's proved, and what's tested
 
@@ -192,6 +198,8 @@ It isn't proved that the program finishes, or that it never crashes.
   charges, states and long counts, and on mistyped ones. The symbols are compared with a list by
   name. Labels such as `(II)` and `(S)` are added to generated formulas, and mustn't add atoms.
   Generated ions have their caret moved one place late, and must be refused by the rule above.
+- That a + which could be a charge is refused, and so is a count of 1, and the reasons for those, for
+  decimals and for slips in a charge. src/mistyping.tests makes each slip in generated formulas.
 - That subscripts and superscripts mean what plain characters do. Generated formulas are partly
   formatted, and compared with the second reader. Generated equations must get the same entry either
   way, apart from how their formulas are printed.
