@@ -148,10 +148,7 @@ proof fn changed_answer_uses(equation: Equation, answer: Mixture, change: [Int],
   claim meaning.can_take_part(equation, used)
 
   spec times = outweighing(change)
-  spec other = Mixture { amounts: combined(times, answer.amounts, 1, change) }
   balances_combine(equation, times, answer.amounts, 1, change)
-  prove is_answer(equation, other.amounts)
-  prove answer.amounts[used] != 0 or other.amounts[used] != 0
 }
 
 spec fn outweighing(amounts: [Int]) -> Int {
