@@ -29,12 +29,14 @@ Give it a file with one equation on each line, or pipe them in:
 | Hydrates | `CuSO4*5H2O` or `CuSO4·5H2O` |
 | States, which are copied to the key | `NaCl(s)`, `H2O (l)`, `O2(g)`, `Na^+(aq)` |
 
-Leave the coefficients out, and oxidation states too: type `CuSO4`, and not `Cu(II)SO4`. Blank lines,
+Coefficients are refused, and so is a charge in plain characters with no caret.
+Leave out oxidation states too: type `CuSO4`, and not `Cu(II)SO4`. Blank lines,
 and lines that start with `#`, are skipped, even a question that's numbered `#1`.
 
 A + with a space after it needs one before it too, unless it follows a charge or a state. So
 `NH4+ OH^-` is refused, since the + could be a charge, and so is `H2+ O2`. `H2(g)+ O2` and `H2+O2` are
-read. That's the limit of this check: `NH4+OH^-` has a neutral NH4.
+read. That's the limit of this check: `NH4+OH^-` has a neutral NH4. `Ca^++ Cl^-` is read as Ca^+ and
+Cl^-, since it has the form of `Na^++ Cl^-`.
 
 A count of 1 is refused, since `HC1` is usually a scanned `HCl`, and `Cu1·8S` has a decimal. A 1 is
 fine in a charge or after a hydrate's dot, as in `I3^1-` and `CaSO4*1H2O`.
@@ -138,7 +140,8 @@ for its verdict. Those three make no calls to Go.
 Ten thousand ordinary equations take about three seconds. "No single answer" is much slower, because
 of the search for examples. Each takes about a hundred times as long, so a large question bank of them
 can take minutes. The slowest job is finding what has to switch sides in one enormous equation: 30
-random substances took a second, 45 took 20 seconds, and 60 took more than 100.
+random substances took a second, 45 took 20 seconds, and 60 took more than 100. That search has no
+limit, and no part of the key is printed until it ends.
 
 ## What's proved, and what's tested
 
