@@ -1,229 +1,213 @@
 // Runs the real main on worksheets that have subscripts and superscripts, and compares the whole
 // key.
-import server/scenarios { CommandResult, run_command }
-import ./main
-
-fn with_tool(scene: fn()) { scenarios.run(main.main, autostart: false, scene) }
+import server/scenarios
+import ./test_helpers/tool { check_key }
 
 test "subscripts are counted, and printed as they were given" with scenarios {
-  with_tool(() => {
-    input = """
-      H₂ + O₂ → H₂O
-      C₁₂H₂₂O₁₁ + O₂ → CO₂ + H₂O
-      Ca₃(PO₄)₂ + SiO₂ → CaSiO₃ + P₄O₁₀
-      CuSO₄·5H₂O → CuSO₄ + H₂O
-      """
-    stdout = """
-      1. H₂ + O₂ → H₂O
-         Balanced: 2 H₂ + O₂ -> 2 H₂O
-                   left  right
-           H          4      4
-           O          2      2
-           charge     0      0
+  sheet = """
+    H₂ + O₂ → H₂O
+    C₁₂H₂₂O₁₁ + O₂ → CO₂ + H₂O
+    Ca₃(PO₄)₂ + SiO₂ → CaSiO₃ + P₄O₁₀
+    CuSO₄·5H₂O → CuSO₄ + H₂O
+    """
+  key = """
+    1. H₂ + O₂ → H₂O
+       Balanced: 2 H₂ + O₂ -> 2 H₂O
+                 left  right
+         H          4      4
+         O          2      2
+         charge     0      0
 
-      2. C₁₂H₂₂O₁₁ + O₂ → CO₂ + H₂O
-         Balanced: C₁₂H₂₂O₁₁ + 12 O₂ -> 12 CO₂ + 11 H₂O
-                   left  right
-           C         12     12
-           H         22     22
-           O         35     35
-           charge     0      0
+    2. C₁₂H₂₂O₁₁ + O₂ → CO₂ + H₂O
+       Balanced: C₁₂H₂₂O₁₁ + 12 O₂ -> 12 CO₂ + 11 H₂O
+                 left  right
+         C         12     12
+         H         22     22
+         O         35     35
+         charge     0      0
 
-      3. Ca₃(PO₄)₂ + SiO₂ → CaSiO₃ + P₄O₁₀
-         Balanced: 2 Ca₃(PO₄)₂ + 6 SiO₂ -> 6 CaSiO₃ + P₄O₁₀
-                   left  right
-           Ca         6      6
-           P          4      4
-           O         28     28
-           Si         6      6
-           charge     0      0
+    3. Ca₃(PO₄)₂ + SiO₂ → CaSiO₃ + P₄O₁₀
+       Balanced: 2 Ca₃(PO₄)₂ + 6 SiO₂ -> 6 CaSiO₃ + P₄O₁₀
+                 left  right
+         Ca         6      6
+         P          4      4
+         O         28     28
+         Si         6      6
+         charge     0      0
 
-      4. CuSO₄·5H₂O → CuSO₄ + H₂O
-         Balanced: CuSO₄·5H₂O -> CuSO₄ + 5 H₂O
-                   left  right
-           Cu         1      1
-           S          1      1
-           O          9      9
-           H         10     10
-           charge     0      0
+    4. CuSO₄·5H₂O → CuSO₄ + H₂O
+       Balanced: CuSO₄·5H₂O -> CuSO₄ + 5 H₂O
+                 left  right
+         Cu         1      1
+         S          1      1
+         O          9      9
+         H         10     10
+         charge     0      0
 
-      """
-    expect run_command("", input: input) == CommandResult { stdout }
-  })
+    """
+  check_key(sheet, key)
 }
 
 test "advice names formulas as they were given" with scenarios {
-  with_tool(() => {
-    input = """
-      NaOH + HCl + H₂O → NaCl
-      """
-    stdout = """
-      1. NaOH + HCl + H₂O → NaCl
-         Can't be balanced as written.
-         H₂O would have to switch to the right side.
-         O appears only on the left side, in NaOH and H₂O.
-         H appears only on the left side, in NaOH, HCl and H₂O.
+  sheet = """
+    NaOH + HCl + H₂O → NaCl
+    """
+  key = """
+    1. NaOH + HCl + H₂O → NaCl
+       Can't be balanced as written.
+       H₂O would have to switch to the right side.
+       O appears only on the left side, in NaOH and H₂O.
+       H appears only on the left side, in NaOH, HCl and H₂O.
 
-      """
-    stderr = "balance: equations that need a look: 1 of 1\n"
-    expect run_command("", input: input) == CommandResult { exit_code: 1, stdout, stderr }
-  })
+    """
+  check_key(sheet, key, need_a_look: "1 of 1")
 }
 
 test "superscripts are charges" with scenarios {
-  with_tool(() => {
-    input = """
-      Cu(s) + Ag⁺(aq) → Cu²⁺(aq) + Ag(s)
-      I₃⁻ + S₂O₃²⁻ → I⁻ + S₄O₆²⁻
-      Al³⁺+e⁻->Al
-      WO₄²⁻ + H⁺ → H₂W₁₂O₄₂¹⁰⁻ + H₂O
-      """
-    stdout = """
-      1. Cu(s) + Ag⁺(aq) → Cu²⁺(aq) + Ag(s)
-         Balanced: Cu(s) + 2 Ag⁺(aq) -> Cu²⁺(aq) + 2 Ag(s)
-                   left  right
-           Cu         1      1
-           Ag         2      2
-           charge    +2     +2
+  sheet = """
+    Cu(s) + Ag⁺(aq) → Cu²⁺(aq) + Ag(s)
+    I₃⁻ + S₂O₃²⁻ → I⁻ + S₄O₆²⁻
+    Al³⁺+e⁻->Al
+    WO₄²⁻ + H⁺ → H₂W₁₂O₄₂¹⁰⁻ + H₂O
+    """
+  key = """
+    1. Cu(s) + Ag⁺(aq) → Cu²⁺(aq) + Ag(s)
+       Balanced: Cu(s) + 2 Ag⁺(aq) -> Cu²⁺(aq) + 2 Ag(s)
+                 left  right
+         Cu         1      1
+         Ag         2      2
+         charge    +2     +2
 
-      2. I₃⁻ + S₂O₃²⁻ → I⁻ + S₄O₆²⁻
-         Balanced: I₃⁻ + 2 S₂O₃²⁻ -> 3 I⁻ + S₄O₆²⁻
-                   left  right
-           I          3      3
-           S          4      4
-           O          6      6
-           charge    -5     -5
+    2. I₃⁻ + S₂O₃²⁻ → I⁻ + S₄O₆²⁻
+       Balanced: I₃⁻ + 2 S₂O₃²⁻ -> 3 I⁻ + S₄O₆²⁻
+                 left  right
+         I          3      3
+         S          4      4
+         O          6      6
+         charge    -5     -5
 
-      3. Al³⁺+e⁻->Al
-         Balanced: Al³⁺ + 3 e⁻ -> Al
-                   left  right
-           Al         1      1
-           charge     0      0
+    3. Al³⁺+e⁻->Al
+       Balanced: Al³⁺ + 3 e⁻ -> Al
+                 left  right
+         Al         1      1
+         charge     0      0
 
-      4. WO₄²⁻ + H⁺ → H₂W₁₂O₄₂¹⁰⁻ + H₂O
-         Balanced: 12 WO₄²⁻ + 14 H⁺ -> H₂W₁₂O₄₂¹⁰⁻ + 6 H₂O
-                   left  right
-           W         12     12
-           O         48     48
-           H         14     14
-           charge   -10    -10
+    4. WO₄²⁻ + H⁺ → H₂W₁₂O₄₂¹⁰⁻ + H₂O
+       Balanced: 12 WO₄²⁻ + 14 H⁺ -> H₂W₁₂O₄₂¹⁰⁻ + 6 H₂O
+                 left  right
+         W         12     12
+         O         48     48
+         H         14     14
+         charge   -10    -10
 
-      """
-    expect run_command("", input: input) == CommandResult { stdout }
-  })
+    """
+  check_key(sheet, key)
 }
 
 test "the styles may be mixed in an equation or a formula" with scenarios {
-  with_tool(() => {
-    input = """
-      Al^3+ + SO4²⁻ -> Al₂(SO4)₃
-      NH4⁺ + SO₄^2- -> (NH₄)2SO4
-      """
-    stdout = """
-      1. Al^3+ + SO4²⁻ -> Al₂(SO4)₃
-         Balanced: 2 Al^3+ + 3 SO4²⁻ -> Al₂(SO4)₃
-                   left  right
-           Al         2      2
-           S          3      3
-           O         12     12
-           charge     0      0
+  sheet = """
+    Al^3+ + SO4²⁻ -> Al₂(SO4)₃
+    NH4⁺ + SO₄^2- -> (NH₄)2SO4
+    """
+  key = """
+    1. Al^3+ + SO4²⁻ -> Al₂(SO4)₃
+       Balanced: 2 Al^3+ + 3 SO4²⁻ -> Al₂(SO4)₃
+                 left  right
+         Al         2      2
+         S          3      3
+         O         12     12
+         charge     0      0
 
-      2. NH4⁺ + SO₄^2- -> (NH₄)2SO4
-         Balanced: 2 NH4⁺ + SO₄^2- -> (NH₄)2SO4
-                   left  right
-           N          2      2
-           H          8      8
-           S          1      1
-           O          4      4
-           charge     0      0
+    2. NH4⁺ + SO₄^2- -> (NH₄)2SO4
+       Balanced: 2 NH4⁺ + SO₄^2- -> (NH₄)2SO4
+                 left  right
+         N          2      2
+         H          8      8
+         S          1      1
+         O          4      4
+         charge     0      0
 
-      """
-    expect run_command("", input: input) == CommandResult { stdout }
-  })
+    """
+  check_key(sheet, key)
 }
 
 test "a slip's column counts the characters that were given" with scenarios {
-  with_tool(() => {
-    input = """
-      C + O₂ → C₀₂
-      Fe²⁺ → Fe⁺³ (half)
-      H₂ + O² → H₂O
-      N₂ + H₂ → NH₃
-      """
-    stdout = """
-      1. C + O₂ → C₀₂
-         Not understood: line 1, column 11: a number can't start with 0 (oxygen is the letter O).
+  sheet = """
+    C + O₂ → C₀₂
+    Fe²⁺ → Fe⁺³ (half)
+    H₂ + O² → H₂O
+    N₂ + H₂ → NH₃
+    """
+  key = """
+    1. C + O₂ → C₀₂
+       Not understood: line 1, column 11: a number can't start with 0 (oxygen is the letter O).
 
-      2. Fe²⁺ → Fe⁺³ (half)
-         Not understood: line 2, column 11: a charge's sign comes last, as in SO4^2-.
+    2. Fe²⁺ → Fe⁺³ (half)
+       Not understood: line 2, column 11: a charge's sign comes last, as in SO4^2-.
 
-      3. H₂ + O² → H₂O
-         Not understood: line 3, column 8: expected + or -, as in Na^+ or SO4^2-.
+    3. H₂ + O² → H₂O
+       Not understood: line 3, column 8: expected + or -, as in Na^+ or SO4^2-.
 
-      4. N₂ + H₂ → NH₃
-         Balanced: N₂ + 3 H₂ -> 2 NH₃
-                   left  right
-           N          2      2
-           H          6      6
-           charge     0      0
+    4. N₂ + H₂ → NH₃
+       Balanced: N₂ + 3 H₂ -> 2 NH₃
+                 left  right
+         N          2      2
+         H          6      6
+         charge     0      0
 
-      """
-    stderr = "balance: equations that need a look: 3 of 4\n"
-    expect run_command("", input: input) == CommandResult { exit_code: 1, stdout, stderr }
-  })
+    """
+  check_key(sheet, key, need_a_look: "3 of 4")
 }
 
 test "what's added is formatted if any substance is" with scenarios {
-  with_tool(() => {
-    input = """
-      MnO₄⁻ + Fe²⁺ → Mn²⁺ + Fe³⁺ (acidic)
-      MnO4^- -> MnO₂(s) (basic half)
-      Cu + NO₃⁻ + H₃O⁺ → Cu²⁺ + NO₂ (acidic)
-      NO3^- + e⁻ -> NO (acidic half)
-      Fe^2+ → Fe^3+ (half)
-      """
-    stdout = """
-      1. MnO₄⁻ + Fe²⁺ → Mn²⁺ + Fe³⁺ (acidic)
-         Balanced: MnO₄⁻ + 5 Fe²⁺ + 8 H⁺ -> Mn²⁺ + 5 Fe³⁺ + 4 H₂O
-                   left  right
-           Mn         1      1
-           O          4      4
-           Fe         5      5
-           H          8      8
-           charge   +17    +17
+  sheet = """
+    MnO₄⁻ + Fe²⁺ → Mn²⁺ + Fe³⁺ (acidic)
+    MnO4^- -> MnO₂(s) (basic half)
+    Cu + NO₃⁻ + H₃O⁺ → Cu²⁺ + NO₂ (acidic)
+    NO3^- + e⁻ -> NO (acidic half)
+    Fe^2+ → Fe^3+ (half)
+    """
+  key = """
+    1. MnO₄⁻ + Fe²⁺ → Mn²⁺ + Fe³⁺ (acidic)
+       Balanced: MnO₄⁻ + 5 Fe²⁺ + 8 H⁺ -> Mn²⁺ + 5 Fe³⁺ + 4 H₂O
+                 left  right
+         Mn         1      1
+         O          4      4
+         Fe         5      5
+         H          8      8
+         charge   +17    +17
 
-      2. MnO4^- -> MnO₂(s) (basic half)
-         Balanced: MnO4^- + 2 H₂O(l) + 3 e⁻ -> MnO₂(s) + 4 OH⁻(aq)
-                   left  right
-           Mn         1      1
-           O          6      6
-           H          4      4
-           charge    -4     -4
+    2. MnO4^- -> MnO₂(s) (basic half)
+       Balanced: MnO4^- + 2 H₂O(l) + 3 e⁻ -> MnO₂(s) + 4 OH⁻(aq)
+                 left  right
+         Mn         1      1
+         O          6      6
+         H          4      4
+         charge    -4     -4
 
-      3. Cu + NO₃⁻ + H₃O⁺ → Cu²⁺ + NO₂ (acidic)
-         Balanced: Cu + 2 NO₃⁻ + 4 H₃O⁺ -> Cu²⁺ + 2 NO₂ + 6 H₂O
-                   left  right
-           Cu         1      1
-           N          2      2
-           O         10     10
-           H         12     12
-           charge    +2     +2
+    3. Cu + NO₃⁻ + H₃O⁺ → Cu²⁺ + NO₂ (acidic)
+       Balanced: Cu + 2 NO₃⁻ + 4 H₃O⁺ -> Cu²⁺ + 2 NO₂ + 6 H₂O
+                 left  right
+         Cu         1      1
+         N          2      2
+         O         10     10
+         H         12     12
+         charge    +2     +2
 
-      4. NO3^- + e⁻ -> NO (acidic half)
-         Balanced: NO3^- + 3 e⁻ + 4 H⁺ -> NO + 2 H₂O
-                   left  right
-           N          1      1
-           O          3      3
-           H          4      4
-           charge     0      0
+    4. NO3^- + e⁻ -> NO (acidic half)
+       Balanced: NO3^- + 3 e⁻ + 4 H⁺ -> NO + 2 H₂O
+                 left  right
+         N          1      1
+         O          3      3
+         H          4      4
+         charge     0      0
 
-      5. Fe^2+ → Fe^3+ (half)
-         Balanced: Fe^2+ -> Fe^3+ + e^-
-                   left  right
-           Fe         1      1
-           charge    +2     +2
+    5. Fe^2+ → Fe^3+ (half)
+       Balanced: Fe^2+ -> Fe^3+ + e^-
+                 left  right
+         Fe         1      1
+         charge    +2     +2
 
-      """
-    expect run_command("", input: input) == CommandResult { stdout }
-  })
+    """
+  check_key(sheet, key)
 }

@@ -5,10 +5,10 @@ import random { Rng }
 import server/scenarios { run_command }
 import ./elements
 import ./equations
-import ./main
 import ./pasting
 import ./plain_reader
 import ./solver
+import ./test_helpers/tool { with_tool }
 
 data Term { formula: Text, is_left: Bool }
 
@@ -203,8 +203,6 @@ fn entries_for(lines: [Text]) -> List<Text> {
     printed[1..].map(line => "{line[label.size..]}\n").join("")
   })
 }
-
-fn with_tool(scene: fn()) { scenarios.run(main.main, autostart: false, scene) }
 
 test "the printed answers are right, whatever bad equations lie between them" (seed: u64)
     with scenarios {

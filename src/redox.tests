@@ -1,313 +1,289 @@
 // Runs the real main on worksheets whose equations have labels, and compares the whole key.
-import server/scenarios { CommandResult, run_command }
-import ./main
-
-fn with_tool(scene: fn()) { scenarios.run(main.main, autostart: false, scene) }
+import server/scenarios
+import ./test_helpers/tool { check_key }
 
 test "an acidic solution supplies H^+ and water, if they're needed" with scenarios {
-  with_tool(() => {
-    input = """
-      MnO4^- + Fe^2+ -> Mn^2+ + Fe^3+ (acidic)
-      Cu + Ag^+ -> Cu^2+ + Ag (acidic)
-      SO2 + Br2 -> SO4^2- + Br^- (acidic)
-      """
-    stdout = """
-      1. MnO4^- + Fe^2+ -> Mn^2+ + Fe^3+ (acidic)
-         Balanced: MnO4^- + 5 Fe^2+ + 8 H^+ -> Mn^2+ + 5 Fe^3+ + 4 H2O
-                   left  right
-           Mn         1      1
-           O          4      4
-           Fe         5      5
-           H          8      8
-           charge   +17    +17
+  sheet = """
+    MnO4^- + Fe^2+ -> Mn^2+ + Fe^3+ (acidic)
+    Cu + Ag^+ -> Cu^2+ + Ag (acidic)
+    SO2 + Br2 -> SO4^2- + Br^- (acidic)
+    """
+  key = """
+    1. MnO4^- + Fe^2+ -> Mn^2+ + Fe^3+ (acidic)
+       Balanced: MnO4^- + 5 Fe^2+ + 8 H^+ -> Mn^2+ + 5 Fe^3+ + 4 H2O
+                 left  right
+         Mn         1      1
+         O          4      4
+         Fe         5      5
+         H          8      8
+         charge   +17    +17
 
-      2. Cu + Ag^+ -> Cu^2+ + Ag (acidic)
-         Balanced: Cu + 2 Ag^+ -> Cu^2+ + 2 Ag
-                   left  right
-           Cu         1      1
-           Ag         2      2
-           charge    +2     +2
+    2. Cu + Ag^+ -> Cu^2+ + Ag (acidic)
+       Balanced: Cu + 2 Ag^+ -> Cu^2+ + 2 Ag
+                 left  right
+         Cu         1      1
+         Ag         2      2
+         charge    +2     +2
 
-      3. SO2 + Br2 -> SO4^2- + Br^- (acidic)
-         Balanced: SO2 + Br2 + 2 H2O -> SO4^2- + 2 Br^- + 4 H^+
-                   left  right
-           S          1      1
-           O          4      4
-           Br         2      2
-           H          4      4
-           charge     0      0
+    3. SO2 + Br2 -> SO4^2- + Br^- (acidic)
+       Balanced: SO2 + Br2 + 2 H2O -> SO4^2- + 2 Br^- + 4 H^+
+                 left  right
+         S          1      1
+         O          4      4
+         Br         2      2
+         H          4      4
+         charge     0      0
 
-      """
-    expect run_command("", input: input) == CommandResult { stdout }
-  })
+    """
+  check_key(sheet, key)
 }
 
 test "a basic solution supplies OH^- and water" with scenarios {
-  with_tool(() => {
-    input = """
-      MnO4^- + I^- -> MnO2 + I2 (basic)
-      Al + NO3^- -> Al(OH)4^- + NH3 (basic)
-      Cl2 -> Cl^- + ClO3^- (basic)
-      """
-    stdout = """
-      1. MnO4^- + I^- -> MnO2 + I2 (basic)
-         Balanced: 2 MnO4^- + 6 I^- + 4 H2O -> 2 MnO2 + 3 I2 + 8 OH^-
-                   left  right
-           Mn         2      2
-           O         12     12
-           I          6      6
-           H          8      8
-           charge    -8     -8
+  sheet = """
+    MnO4^- + I^- -> MnO2 + I2 (basic)
+    Al + NO3^- -> Al(OH)4^- + NH3 (basic)
+    Cl2 -> Cl^- + ClO3^- (basic)
+    """
+  key = """
+    1. MnO4^- + I^- -> MnO2 + I2 (basic)
+       Balanced: 2 MnO4^- + 6 I^- + 4 H2O -> 2 MnO2 + 3 I2 + 8 OH^-
+                 left  right
+         Mn         2      2
+         O         12     12
+         I          6      6
+         H          8      8
+         charge    -8     -8
 
-      2. Al + NO3^- -> Al(OH)4^- + NH3 (basic)
-         Balanced: 8 Al + 3 NO3^- + 5 OH^- + 18 H2O -> 8 Al(OH)4^- + 3 NH3
-                   left  right
-           Al         8      8
-           N          3      3
-           O         32     32
-           H         41     41
-           charge    -8     -8
+    2. Al + NO3^- -> Al(OH)4^- + NH3 (basic)
+       Balanced: 8 Al + 3 NO3^- + 5 OH^- + 18 H2O -> 8 Al(OH)4^- + 3 NH3
+                 left  right
+         Al         8      8
+         N          3      3
+         O         32     32
+         H         41     41
+         charge    -8     -8
 
-      3. Cl2 -> Cl^- + ClO3^- (basic)
-         Balanced: 3 Cl2 + 6 OH^- -> 5 Cl^- + ClO3^- + 3 H2O
-                   left  right
-           Cl         6      6
-           O          6      6
-           H          6      6
-           charge    -6     -6
+    3. Cl2 -> Cl^- + ClO3^- (basic)
+       Balanced: 3 Cl2 + 6 OH^- -> 5 Cl^- + ClO3^- + 3 H2O
+                 left  right
+         Cl         6      6
+         O          6      6
+         H          6      6
+         charge    -6     -6
 
-      """
-    expect run_command("", input: input) == CommandResult { stdout }
-  })
+    """
+  check_key(sheet, key)
 }
 
 test "a half-reaction gets its electrons" with scenarios {
-  with_tool(() => {
-    input = """
-      Fe^2+ -> Fe^3+ (half)
-      Cr2O7^2- -> Cr^3+ (acidic half)
-      SO3^2- -> SO4^2- (basic half)
-      """
-    stdout = """
-      1. Fe^2+ -> Fe^3+ (half)
-         Balanced: Fe^2+ -> Fe^3+ + e^-
-                   left  right
-           Fe         1      1
-           charge    +2     +2
+  sheet = """
+    Fe^2+ -> Fe^3+ (half)
+    Cr2O7^2- -> Cr^3+ (acidic half)
+    SO3^2- -> SO4^2- (basic half)
+    """
+  key = """
+    1. Fe^2+ -> Fe^3+ (half)
+       Balanced: Fe^2+ -> Fe^3+ + e^-
+                 left  right
+         Fe         1      1
+         charge    +2     +2
 
-      2. Cr2O7^2- -> Cr^3+ (acidic half)
-         Balanced: Cr2O7^2- + 14 H^+ + 6 e^- -> 2 Cr^3+ + 7 H2O
-                   left  right
-           Cr         2      2
-           O          7      7
-           H         14     14
-           charge    +6     +6
+    2. Cr2O7^2- -> Cr^3+ (acidic half)
+       Balanced: Cr2O7^2- + 14 H^+ + 6 e^- -> 2 Cr^3+ + 7 H2O
+                 left  right
+         Cr         2      2
+         O          7      7
+         H         14     14
+         charge    +6     +6
 
-      3. SO3^2- -> SO4^2- (basic half)
-         Balanced: SO3^2- + 2 OH^- -> SO4^2- + H2O + 2 e^-
-                   left  right
-           S          1      1
-           O          5      5
-           H          2      2
-           charge    -4     -4
+    3. SO3^2- -> SO4^2- (basic half)
+       Balanced: SO3^2- + 2 OH^- -> SO4^2- + H2O + 2 e^-
+                 left  right
+         S          1      1
+         O          5      5
+         H          2      2
+         charge    -4     -4
 
-      """
-    expect run_command("", input: input) == CommandResult { stdout }
-  })
+    """
+  check_key(sheet, key)
 }
 
 test "what's added has a state if anything typed has one" with scenarios {
-  with_tool(() => {
-    input = """
-      Cu(s) + NO3^-(aq) -> Cu^2+(aq) + NO (g) (acidic)
-      MnO4^- -> MnO2(s) (basic half)
-      """
-    stdout = """
-      1. Cu(s) + NO3^-(aq) -> Cu^2+(aq) + NO (g) (acidic)
-         Balanced: 3 Cu(s) + 2 NO3^-(aq) + 8 H^+(aq) -> 3 Cu^2+(aq) + 2 NO (g) + 4 H2O(l)
-                   left  right
-           Cu         3      3
-           N          2      2
-           O          6      6
-           H          8      8
-           charge    +6     +6
+  sheet = """
+    Cu(s) + NO3^-(aq) -> Cu^2+(aq) + NO (g) (acidic)
+    MnO4^- -> MnO2(s) (basic half)
+    """
+  key = """
+    1. Cu(s) + NO3^-(aq) -> Cu^2+(aq) + NO (g) (acidic)
+       Balanced: 3 Cu(s) + 2 NO3^-(aq) + 8 H^+(aq) -> 3 Cu^2+(aq) + 2 NO (g) + 4 H2O(l)
+                 left  right
+         Cu         3      3
+         N          2      2
+         O          6      6
+         H          8      8
+         charge    +6     +6
 
-      2. MnO4^- -> MnO2(s) (basic half)
-         Balanced: MnO4^- + 2 H2O(l) + 3 e^- -> MnO2(s) + 4 OH^-(aq)
-                   left  right
-           Mn         1      1
-           O          6      6
-           H          4      4
-           charge    -4     -4
+    2. MnO4^- -> MnO2(s) (basic half)
+       Balanced: MnO4^- + 2 H2O(l) + 3 e^- -> MnO2(s) + 4 OH^-(aq)
+                 left  right
+         Mn         1      1
+         O          6      6
+         H          4      4
+         charge    -4     -4
 
-      """
-    expect run_command("", input: input) == CommandResult { stdout }
-  })
+    """
+  check_key(sheet, key)
 }
 
 test "what's typed already isn't added" with scenarios {
-  with_tool(() => {
-    input = """
-      HOH -> O2 (acidic half)
-      Cu + NO3^- + H3O^+ -> Cu^2+ + NO2 (acidic)
-      NO3^- + e^- -> NO (acidic half)
-      """
-    stdout = """
-      1. HOH -> O2 (acidic half)
-         Balanced: 2 HOH -> O2 + 4 H^+ + 4 e^-
-                   left  right
-           H          4      4
-           O          2      2
-           charge     0      0
+  sheet = """
+    HOH -> O2 (acidic half)
+    Cu + NO3^- + H3O^+ -> Cu^2+ + NO2 (acidic)
+    NO3^- + e^- -> NO (acidic half)
+    """
+  key = """
+    1. HOH -> O2 (acidic half)
+       Balanced: 2 HOH -> O2 + 4 H^+ + 4 e^-
+                 left  right
+         H          4      4
+         O          2      2
+         charge     0      0
 
-      2. Cu + NO3^- + H3O^+ -> Cu^2+ + NO2 (acidic)
-         Balanced: Cu + 2 NO3^- + 4 H3O^+ -> Cu^2+ + 2 NO2 + 6 H2O
-                   left  right
-           Cu         1      1
-           N          2      2
-           O         10     10
-           H         12     12
-           charge    +2     +2
+    2. Cu + NO3^- + H3O^+ -> Cu^2+ + NO2 (acidic)
+       Balanced: Cu + 2 NO3^- + 4 H3O^+ -> Cu^2+ + 2 NO2 + 6 H2O
+                 left  right
+         Cu         1      1
+         N          2      2
+         O         10     10
+         H         12     12
+         charge    +2     +2
 
-      3. NO3^- + e^- -> NO (acidic half)
-         Balanced: NO3^- + 3 e^- + 4 H^+ -> NO + 2 H2O
-                   left  right
-           N          1      1
-           O          3      3
-           H          4      4
-           charge     0      0
+    3. NO3^- + e^- -> NO (acidic half)
+       Balanced: NO3^- + 3 e^- + 4 H^+ -> NO + 2 H2O
+                 left  right
+         N          1      1
+         O          3      3
+         H          4      4
+         charge     0      0
 
-      """
-    expect run_command("", input: input) == CommandResult { stdout }
-  })
+    """
+  check_key(sheet, key)
 }
 
 test "advice names only what was typed, and allows for what may be added" with scenarios {
-  with_tool(() => {
-    input = """
-      MnO4^- + Fe^2+ + H2O -> Mn^2+ + Fe^3+ (acidic)
-      Zn + NO3^- + Na^+ -> Zn^2+ + NH4^+ (acidic)
-      """
-    stdout = """
-      1. MnO4^- + Fe^2+ + H2O -> Mn^2+ + Fe^3+ (acidic)
-         Can't be balanced as written.
-         H2O would have to switch to the right side.
-         O appears only on the left side, in MnO4^- and H2O.
+  sheet = """
+    MnO4^- + Fe^2+ + H2O -> Mn^2+ + Fe^3+ (acidic)
+    Zn + NO3^- + Na^+ -> Zn^2+ + NH4^+ (acidic)
+    """
+  key = """
+    1. MnO4^- + Fe^2+ + H2O -> Mn^2+ + Fe^3+ (acidic)
+       Can't be balanced as written.
+       H2O would have to switch to the right side.
+       O appears only on the left side, in MnO4^- and H2O.
 
-      2. Zn + NO3^- + Na^+ -> Zn^2+ + NH4^+ (acidic)
-         Can't be balanced as written.
-         Na^+ would have to drop out.
-         Na appears only on the left side, in Na^+.
+    2. Zn + NO3^- + Na^+ -> Zn^2+ + NH4^+ (acidic)
+       Can't be balanced as written.
+       Na^+ would have to drop out.
+       Na appears only on the left side, in Na^+.
 
-      """
-    stderr = "balance: equations that need a look: 2 of 2\n"
-    expect run_command("", input: input) == CommandResult { exit_code: 1, stdout, stderr }
-  })
+    """
+  check_key(sheet, key, need_a_look: "2 of 2")
 }
 
 test "a slip is reported as it is without the label" with scenarios {
-  with_tool(() => {
-    input = """
-      Zn -> Zn2^+ (half)
-      Zn -> Zn2+ (half)
-      Zn -> Zn^2+ (neutral)
-      Zn -> Zn^2+ (half)
-      """
-    stdout = """
-      1. Zn -> Zn2^+ (half)
-         Not understood: line 1, column 9: type Zn^2+ for a charge of 2, or Zn2^1+ for a charge of 1.
+  sheet = """
+    Zn -> Zn2^+ (half)
+    Zn -> Zn2+ (half)
+    Zn -> Zn^2+ (neutral)
+    Zn -> Zn^2+ (half)
+    """
+  key = """
+    1. Zn -> Zn2^+ (half)
+       Not understood: line 1, column 9: type Zn^2+ for a charge of 2, or Zn2^1+ for a charge of 1.
 
-      2. Zn -> Zn2+ (half)
-         Not understood: line 2, column 10: a charge needs a ^, as in Na^+ or SO4^2-.
+    2. Zn -> Zn2+ (half)
+       Not understood: line 2, column 10: a charge needs a ^, as in Na^+ or SO4^2-.
 
-      3. Zn -> Zn^2+ (neutral)
-         Not understood: line 3, column 13: expected + or the end of the equation.
+    3. Zn -> Zn^2+ (neutral)
+       Not understood: line 3, column 13: expected + or the end of the equation.
 
-      4. Zn -> Zn^2+ (half)
-         Balanced: Zn -> Zn^2+ + 2 e^-
-                   left  right
-           Zn         1      1
-           charge     0      0
+    4. Zn -> Zn^2+ (half)
+       Balanced: Zn -> Zn^2+ + 2 e^-
+                 left  right
+         Zn         1      1
+         charge     0      0
 
-      """
-    stderr = "balance: equations that need a look: 3 of 4\n"
-    expect run_command("", input: input) == CommandResult { exit_code: 1, stdout, stderr }
-  })
+    """
+  check_key(sheet, key, need_a_look: "3 of 4")
 }
 
 test "a half-reaction that lacks half in its label is told so" with scenarios {
-  with_tool(() => {
-    input = """
-      MnO4^- -> Mn^2+ (acidic)
-      MnO4^- -> Mn^2+ (half)
-      MnO4^- + Fe^2+ -> Mn^2+ + Fe^3+
-      """
-    stdout = """
-      1. MnO4^- -> Mn^2+ (acidic)
-         Can't be balanced as written.
-         Every substance would have to drop out, and switching sides wouldn't help.
-         As a half-reaction it can be balanced: label it (acidic half).
+  sheet = """
+    MnO4^- -> Mn^2+ (acidic)
+    MnO4^- -> Mn^2+ (half)
+    MnO4^- + Fe^2+ -> Mn^2+ + Fe^3+
+    """
+  key = """
+    1. MnO4^- -> Mn^2+ (acidic)
+       Can't be balanced as written.
+       Every substance would have to drop out, and switching sides wouldn't help.
+       As a half-reaction it can be balanced: label it (acidic half).
 
-      2. MnO4^- -> Mn^2+ (half)
-         Can't be balanced as written.
-         Every substance would have to drop out, and switching sides wouldn't help.
-         O appears only on the left side, in MnO4^-.
+    2. MnO4^- -> Mn^2+ (half)
+       Can't be balanced as written.
+       Every substance would have to drop out, and switching sides wouldn't help.
+       O appears only on the left side, in MnO4^-.
 
-      3. MnO4^- + Fe^2+ -> Mn^2+ + Fe^3+
-         Can't be balanced as written.
-         Every substance would have to drop out, and switching sides wouldn't help.
-         O appears only on the left side, in MnO4^-.
+    3. MnO4^- + Fe^2+ -> Mn^2+ + Fe^3+
+       Can't be balanced as written.
+       Every substance would have to drop out, and switching sides wouldn't help.
+       O appears only on the left side, in MnO4^-.
 
-      """
-    stderr = "balance: equations that need a look: 3 of 3\n"
-    expect run_command("", input: input) == CommandResult { exit_code: 1, stdout, stderr }
-  })
+    """
+  check_key(sheet, key, need_a_look: "3 of 3")
 }
 
 test "a half-reaction's examples have electrons, if any answer does" with scenarios {
-  with_tool(() => {
-    input = """
-      O2 -> H2O2 (acidic half)
-      O2 -> H2O2 (acidic)
-      CrO4^2- -> Cr2O7^2- (acidic half)
-      """
-    stdout = """
-      1. O2 -> H2O2 (acidic half)
-         No single answer: there are 2 independent balances.
-         Any positive coefficients that balance it, with electrons, are correct.
-         Example 1: O2 + 2 H^+ + 2 e^- -> H2O2
-                   left  right
-           O          2      2
-           H          2      2
-           charge     0      0
-         Example 2: 2 O2 + 2 H^+ + 2 H2O + 2 e^- -> 3 H2O2
-                   left  right
-           O          6      6
-           H          6      6
-           charge     0      0
-         Example 3: O2 + 4 H2O -> 3 H2O2 + 2 H^+ + 2 e^-
-                   left  right
-           O          6      6
-           H          8      8
-           charge     0      0
+  sheet = """
+    O2 -> H2O2 (acidic half)
+    O2 -> H2O2 (acidic)
+    CrO4^2- -> Cr2O7^2- (acidic half)
+    """
+  key = """
+    1. O2 -> H2O2 (acidic half)
+       No single answer: there are 2 independent balances.
+       Any positive coefficients that balance it, with electrons, are correct.
+       Example 1: O2 + 2 H^+ + 2 e^- -> H2O2
+                 left  right
+         O          2      2
+         H          2      2
+         charge     0      0
+       Example 2: 2 O2 + 2 H^+ + 2 H2O + 2 e^- -> 3 H2O2
+                 left  right
+         O          6      6
+         H          6      6
+         charge     0      0
+       Example 3: O2 + 4 H2O -> 3 H2O2 + 2 H^+ + 2 e^-
+                 left  right
+         O          6      6
+         H          8      8
+         charge     0      0
 
-      2. O2 -> H2O2 (acidic)
-         Balanced: O2 + 2 H2O -> 2 H2O2
-                   left  right
-           O          4      4
-           H          4      4
-           charge     0      0
+    2. O2 -> H2O2 (acidic)
+       Balanced: O2 + 2 H2O -> 2 H2O2
+                 left  right
+         O          4      4
+         H          4      4
+         charge     0      0
 
-      3. CrO4^2- -> Cr2O7^2- (acidic half)
-         Balanced: 2 CrO4^2- + 2 H^+ -> Cr2O7^2- + H2O
-                   left  right
-           Cr         2      2
-           O          8      8
-           H          2      2
-           charge    -2     -2
+    3. CrO4^2- -> Cr2O7^2- (acidic half)
+       Balanced: 2 CrO4^2- + 2 H^+ -> Cr2O7^2- + H2O
+                 left  right
+         Cr         2      2
+         O          8      8
+         H          2      2
+         charge    -2     -2
 
-      """
-    stderr = "balance: equations that need a look: 1 of 3\n"
-    expect run_command("", input: input) == CommandResult { exit_code: 1, stdout, stderr }
-  })
+    """
+  check_key(sheet, key, need_a_look: "1 of 3")
 }

@@ -1,234 +1,216 @@
 // Runs the real main on worksheets that have slips, or only seem to, and compares the whole key.
-import server/scenarios { CommandResult, run_command }
-import ./main
-
-fn with_tool(scene: fn()) { scenarios.run(main.main, autostart: false, scene) }
+import server/scenarios
+import ./test_helpers/tool { check_key }
 
 test "a plus that could be an ion's doesn't join two substances" with scenarios {
-  with_tool(() => {
-    input = """
-      MnO4^- + Fe^2+ -> Mn2+ Fe^3+ (acidic)
-      NH4+ OH^- -> NH3 + H2O
-      NH₄+ OH⁻ → NH₃ + H₂O
-      H2+ O2 -> H2O
-      [Ag(NH3)2]+ Cl^- -> AgCl + NH3
-      Ag+ + Cl^- -> AgCl
-      """
-    stdout = """
-      1. MnO4^- + Fe^2+ -> Mn2+ Fe^3+ (acidic)
-         Not understood: line 1, column 22: this + needs a space before it, or if it's a charge, type it as in Na^+ or Cu^2+.
+  sheet = """
+    MnO4^- + Fe^2+ -> Mn2+ Fe^3+ (acidic)
+    NH4+ OH^- -> NH3 + H2O
+    NH₄+ OH⁻ → NH₃ + H₂O
+    H2+ O2 -> H2O
+    [Ag(NH3)2]+ Cl^- -> AgCl + NH3
+    Ag+ + Cl^- -> AgCl
+    """
+  key = """
+    1. MnO4^- + Fe^2+ -> Mn2+ Fe^3+ (acidic)
+       Not understood: line 1, column 22: this + needs a space before it, or if it's a charge, type it as in Na^+ or Cu^2+.
 
-      2. NH4+ OH^- -> NH3 + H2O
-         Not understood: line 2, column 4: this + needs a space before it, or if it's a charge, type it as in Na^+ or Cu^2+.
+    2. NH4+ OH^- -> NH3 + H2O
+       Not understood: line 2, column 4: this + needs a space before it, or if it's a charge, type it as in Na^+ or Cu^2+.
 
-      3. NH₄+ OH⁻ → NH₃ + H₂O
-         Not understood: line 3, column 4: this + needs a space before it, or if it's a charge, type it as in Na^+ or Cu^2+.
+    3. NH₄+ OH⁻ → NH₃ + H₂O
+       Not understood: line 3, column 4: this + needs a space before it, or if it's a charge, type it as in Na^+ or Cu^2+.
 
-      4. H2+ O2 -> H2O
-         Not understood: line 4, column 3: this + needs a space before it, or if it's a charge, type it as in Na^+ or Cu^2+.
+    4. H2+ O2 -> H2O
+       Not understood: line 4, column 3: this + needs a space before it, or if it's a charge, type it as in Na^+ or Cu^2+.
 
-      5. [Ag(NH3)2]+ Cl^- -> AgCl + NH3
-         Not understood: line 5, column 11: this + needs a space before it, or if it's a charge, type it as in Na^+ or Cu^2+.
+    5. [Ag(NH3)2]+ Cl^- -> AgCl + NH3
+       Not understood: line 5, column 11: this + needs a space before it, or if it's a charge, type it as in Na^+ or Cu^2+.
 
-      6. Ag+ + Cl^- -> AgCl
-         Not understood: line 6, column 3: a charge needs a ^, as in Na^+ or SO4^2-.
+    6. Ag+ + Cl^- -> AgCl
+       Not understood: line 6, column 3: a charge needs a ^, as in Na^+ or SO4^2-.
 
-      """
-    stderr = "balance: equations that need a look: 6 of 6\n"
-    expect run_command("", input: input) == CommandResult { exit_code: 1, stdout, stderr }
-  })
+    """
+  check_key(sheet, key, need_a_look: "6 of 6")
 }
 
 test "any other plus needs no space before it" with scenarios {
-  with_tool(() => {
-    input = """
-      H2+O2->H2O
-      H2(g)+ O2 -> H2O
-      N2 +H2 -> NH3
-      Al³⁺+ e⁻ → Al
-      Na^++Cl^- -> NaCl
-      """
-    stdout = """
-      1. H2+O2->H2O
-         Balanced: 2 H2 + O2 -> 2 H2O
-                   left  right
-           H          4      4
-           O          2      2
-           charge     0      0
+  sheet = """
+    H2+O2->H2O
+    H2(g)+ O2 -> H2O
+    N2 +H2 -> NH3
+    Al³⁺+ e⁻ → Al
+    Na^++Cl^- -> NaCl
+    """
+  key = """
+    1. H2+O2->H2O
+       Balanced: 2 H2 + O2 -> 2 H2O
+                 left  right
+         H          4      4
+         O          2      2
+         charge     0      0
 
-      2. H2(g)+ O2 -> H2O
-         Balanced: 2 H2(g) + O2 -> 2 H2O
-                   left  right
-           H          4      4
-           O          2      2
-           charge     0      0
+    2. H2(g)+ O2 -> H2O
+       Balanced: 2 H2(g) + O2 -> 2 H2O
+                 left  right
+         H          4      4
+         O          2      2
+         charge     0      0
 
-      3. N2 +H2 -> NH3
-         Balanced: N2 + 3 H2 -> 2 NH3
-                   left  right
-           N          2      2
-           H          6      6
-           charge     0      0
+    3. N2 +H2 -> NH3
+       Balanced: N2 + 3 H2 -> 2 NH3
+                 left  right
+         N          2      2
+         H          6      6
+         charge     0      0
 
-      4. Al³⁺+ e⁻ → Al
-         Balanced: Al³⁺ + 3 e⁻ -> Al
-                   left  right
-           Al         1      1
-           charge     0      0
+    4. Al³⁺+ e⁻ → Al
+       Balanced: Al³⁺ + 3 e⁻ -> Al
+                 left  right
+         Al         1      1
+         charge     0      0
 
-      5. Na^++Cl^- -> NaCl
-         Balanced: Na^+ + Cl^- -> NaCl
-                   left  right
-           Na         1      1
-           Cl         1      1
-           charge     0      0
+    5. Na^++Cl^- -> NaCl
+       Balanced: Na^+ + Cl^- -> NaCl
+                 left  right
+         Na         1      1
+         Cl         1      1
+         charge     0      0
 
-      """
-    expect run_command("", input: input) == CommandResult { stdout }
-  })
+    """
+  check_key(sheet, key)
 }
 
 test "a count of 1 is refused, unless its substance has another slip" with scenarios {
-  with_tool(() => {
-    input = """
-      Mg + HC1 -> MgC12 + H2
-      Cu1·8S + O2 -> CuO + SO2
-      C₁H₄ + O₂ → CO₂ + H₂O
-      Na + H2O -> Na(OH)1 + H2
-      Cu1.8S + O2 -> CuO + SO2
-      Na1+ + Cl^- -> NaCl
-      C6H12 + H^+ -> C6H13^+
-      """
-    stdout = """
-      1. Mg + HC1 -> MgC12 + H2
-         Not understood: line 1, column 8: leave out a count of 1 (Cl has the letter l, and counts must be whole numbers).
+  sheet = """
+    Mg + HC1 -> MgC12 + H2
+    Cu1·8S + O2 -> CuO + SO2
+    C₁H₄ + O₂ → CO₂ + H₂O
+    Na + H2O -> Na(OH)1 + H2
+    Cu1.8S + O2 -> CuO + SO2
+    Na1+ + Cl^- -> NaCl
+    C6H12 + H^+ -> C6H13^+
+    """
+  key = """
+    1. Mg + HC1 -> MgC12 + H2
+       Not understood: line 1, column 8: leave out a count of 1 (Cl has the letter l, and counts must be whole numbers).
 
-      2. Cu1·8S + O2 -> CuO + SO2
-         Not understood: line 2, column 3: leave out a count of 1 (Cl has the letter l, and counts must be whole numbers).
+    2. Cu1·8S + O2 -> CuO + SO2
+       Not understood: line 2, column 3: leave out a count of 1 (Cl has the letter l, and counts must be whole numbers).
 
-      3. C₁H₄ + O₂ → CO₂ + H₂O
-         Not understood: line 3, column 2: leave out a count of 1 (Cl has the letter l, and counts must be whole numbers).
+    3. C₁H₄ + O₂ → CO₂ + H₂O
+       Not understood: line 3, column 2: leave out a count of 1 (Cl has the letter l, and counts must be whole numbers).
 
-      4. Na + H2O -> Na(OH)1 + H2
-         Not understood: line 4, column 19: leave out a count of 1 (Cl has the letter l, and counts must be whole numbers).
+    4. Na + H2O -> Na(OH)1 + H2
+       Not understood: line 4, column 19: leave out a count of 1 (Cl has the letter l, and counts must be whole numbers).
 
-      5. Cu1.8S + O2 -> CuO + SO2
-         Not understood: line 5, column 4: counts must be whole numbers, and a hydrate is typed as CuSO4*5H2O.
+    5. Cu1.8S + O2 -> CuO + SO2
+       Not understood: line 5, column 4: counts must be whole numbers, and a hydrate is typed as CuSO4*5H2O.
 
-      6. Na1+ + Cl^- -> NaCl
-         Not understood: line 6, column 4: a charge needs a ^, as in Na^+ or SO4^2-.
+    6. Na1+ + Cl^- -> NaCl
+       Not understood: line 6, column 4: a charge needs a ^, as in Na^+ or SO4^2-.
 
-      7. C6H12 + H^+ -> C6H13^+
-         Not understood: line 7, column 20: type C6H^3+ for a charge of 3, or C6H13^1+ for a charge of 1.
+    7. C6H12 + H^+ -> C6H13^+
+       Not understood: line 7, column 20: type C6H^3+ for a charge of 3, or C6H13^1+ for a charge of 1.
 
-      """
-    stderr = "balance: equations that need a look: 7 of 7\n"
-    expect run_command("", input: input) == CommandResult { exit_code: 1, stdout, stderr }
-  })
+    """
+  check_key(sheet, key, need_a_look: "7 of 7")
 }
 
 test "a 1 is read in a hydrate's number, a longer count or a charge" with scenarios {
-  with_tool(() => {
-    input = """
-      CaSO4*1H2O -> CaSO4 + H2O
-      C12H22O11 -> C + H2O
-      Cu¹⁺ → Cu²⁺ + Cu
-      """
-    stdout = """
-      1. CaSO4*1H2O -> CaSO4 + H2O
-         Balanced: CaSO4*1H2O -> CaSO4 + H2O
-                   left  right
-           Ca         1      1
-           S          1      1
-           O          5      5
-           H          2      2
-           charge     0      0
+  sheet = """
+    CaSO4*1H2O -> CaSO4 + H2O
+    C12H22O11 -> C + H2O
+    Cu¹⁺ → Cu²⁺ + Cu
+    """
+  key = """
+    1. CaSO4*1H2O -> CaSO4 + H2O
+       Balanced: CaSO4*1H2O -> CaSO4 + H2O
+                 left  right
+         Ca         1      1
+         S          1      1
+         O          5      5
+         H          2      2
+         charge     0      0
 
-      2. C12H22O11 -> C + H2O
-         Balanced: C12H22O11 -> 12 C + 11 H2O
-                   left  right
-           C         12     12
-           H         22     22
-           O         11     11
-           charge     0      0
+    2. C12H22O11 -> C + H2O
+       Balanced: C12H22O11 -> 12 C + 11 H2O
+                 left  right
+         C         12     12
+         H         22     22
+         O         11     11
+         charge     0      0
 
-      3. Cu¹⁺ → Cu²⁺ + Cu
-         Balanced: 2 Cu¹⁺ -> Cu²⁺ + Cu
-                   left  right
-           Cu         2      2
-           charge    +2     +2
+    3. Cu¹⁺ → Cu²⁺ + Cu
+       Balanced: 2 Cu¹⁺ -> Cu²⁺ + Cu
+                 left  right
+         Cu         2      2
+         charge    +2     +2
 
-      """
-    expect run_command("", input: input) == CommandResult { stdout }
-  })
+    """
+  check_key(sheet, key)
 }
 
 test "a decimal is refused at its point" with scenarios {
-  with_tool(() => {
-    input = """
-      CaSO4*0.5H2O + H2O -> CaSO4*2H2O
-      Na2CO3*1.5H2O2 -> Na2CO3 + H2O2
-      Fe0.95O + O2 -> Fe2O3
-      CuS04.5H2O -> CuSO4 + H2O
-      """
-    stdout = """
-      1. CaSO4*0.5H2O + H2O -> CaSO4*2H2O
-         Not understood: line 1, column 8: counts must be whole numbers, and a hydrate is typed as CuSO4*5H2O.
+  sheet = """
+    CaSO4*0.5H2O + H2O -> CaSO4*2H2O
+    Na2CO3*1.5H2O2 -> Na2CO3 + H2O2
+    Fe0.95O + O2 -> Fe2O3
+    CuS04.5H2O -> CuSO4 + H2O
+    """
+  key = """
+    1. CaSO4*0.5H2O + H2O -> CaSO4*2H2O
+       Not understood: line 1, column 8: counts must be whole numbers, and a hydrate is typed as CuSO4*5H2O.
 
-      2. Na2CO3*1.5H2O2 -> Na2CO3 + H2O2
-         Not understood: line 2, column 9: counts must be whole numbers, and a hydrate is typed as CuSO4*5H2O.
+    2. Na2CO3*1.5H2O2 -> Na2CO3 + H2O2
+       Not understood: line 2, column 9: counts must be whole numbers, and a hydrate is typed as CuSO4*5H2O.
 
-      3. Fe0.95O + O2 -> Fe2O3
-         Not understood: line 3, column 4: counts must be whole numbers, and a hydrate is typed as CuSO4*5H2O.
+    3. Fe0.95O + O2 -> Fe2O3
+       Not understood: line 3, column 4: counts must be whole numbers, and a hydrate is typed as CuSO4*5H2O.
 
-      4. CuS04.5H2O -> CuSO4 + H2O
-         Not understood: line 4, column 4: a number can't start with 0 (oxygen is the letter O).
+    4. CuS04.5H2O -> CuSO4 + H2O
+       Not understood: line 4, column 4: a number can't start with 0 (oxygen is the letter O).
 
-      """
-    stderr = "balance: equations that need a look: 4 of 4\n"
-    expect run_command("", input: input) == CommandResult { exit_code: 1, stdout, stderr }
-  })
+    """
+  check_key(sheet, key, need_a_look: "4 of 4")
 }
 
 test "a slip in a charge gets a reason that's about the charge" with scenarios {
-  with_tool(() => {
-    input = """
-      Cu^0 -> Cu^2+ (half)
-      Cu⁰ → Cu²⁺ (half)
-      Fe³+ -> Fe (half)
-      Fe^3⁺ -> Fe (half)
-      Fe^³⁺ -> Fe (half)
-      Ca^++ -> Ca (half)
-      Ca⁺⁺ → Ca (half)
-      S -> S^-- (half)
-      """
-    stdout = """
-      1. Cu^0 -> Cu^2+ (half)
-         Not understood: line 1, column 4: a charge can't start with 0 (leave it out if there's none).
+  sheet = """
+    Cu^0 -> Cu^2+ (half)
+    Cu⁰ → Cu²⁺ (half)
+    Fe³+ -> Fe (half)
+    Fe^3⁺ -> Fe (half)
+    Fe^³⁺ -> Fe (half)
+    Ca^++ -> Ca (half)
+    Ca⁺⁺ → Ca (half)
+    S -> S^-- (half)
+    """
+  key = """
+    1. Cu^0 -> Cu^2+ (half)
+       Not understood: line 1, column 4: a charge can't start with 0 (leave it out if there's none).
 
-      2. Cu⁰ → Cu²⁺ (half)
-         Not understood: line 2, column 3: a charge can't start with 0 (leave it out if there's none).
+    2. Cu⁰ → Cu²⁺ (half)
+       Not understood: line 2, column 3: a charge can't start with 0 (leave it out if there's none).
 
-      3. Fe³+ -> Fe (half)
-         Not understood: line 3, column 4: a charge can't mix plain characters and superscripts.
+    3. Fe³+ -> Fe (half)
+       Not understood: line 3, column 4: a charge can't mix plain characters and superscripts.
 
-      4. Fe^3⁺ -> Fe (half)
-         Not understood: line 4, column 5: a charge can't mix plain characters and superscripts.
+    4. Fe^3⁺ -> Fe (half)
+       Not understood: line 4, column 5: a charge can't mix plain characters and superscripts.
 
-      5. Fe^³⁺ -> Fe (half)
-         Not understood: line 5, column 4: a charge can't mix plain characters and superscripts.
+    5. Fe^³⁺ -> Fe (half)
+       Not understood: line 5, column 4: a charge can't mix plain characters and superscripts.
 
-      6. Ca^++ -> Ca (half)
-         Not understood: line 6, column 5: a charge has one sign, as in Ca^2+.
+    6. Ca^++ -> Ca (half)
+       Not understood: line 6, column 5: a charge has one sign, as in Ca^2+.
 
-      7. Ca⁺⁺ → Ca (half)
-         Not understood: line 7, column 4: a charge has one sign, as in Ca^2+.
+    7. Ca⁺⁺ → Ca (half)
+       Not understood: line 7, column 4: a charge has one sign, as in Ca^2+.
 
-      8. S -> S^-- (half)
-         Not understood: line 8, column 9: a charge has one sign, as in Ca^2+.
+    8. S -> S^-- (half)
+       Not understood: line 8, column 9: a charge has one sign, as in Ca^2+.
 
-      """
-    stderr = "balance: equations that need a look: 8 of 8\n"
-    expect run_command("", input: input) == CommandResult { exit_code: 1, stdout, stderr }
-  })
+    """
+  check_key(sheet, key, need_a_look: "8 of 8")
 }
