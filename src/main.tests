@@ -1,4 +1,5 @@
-// These tests run the real main, and the real Go code, on a simulated machine.
+// Tests how the real main reads a worksheet, numbers its entries and exits. What the entries say is
+// tested in whole_keys/.
 import server/scenarios { CommandResult, run_command, start_command, write_file }
 import ./test_helpers/tool { check_key, with_tool }
 
@@ -51,139 +52,6 @@ test "a bad equation keeps its number, and doesn't stop the others" with scenari
     stderr = "balance: equations that need a look: 3 of 4\n"
     expect run_command("mixed") == CommandResult { exit_code: 1, stdout, stderr }
   })
-}
-
-test "an ion that could mean two things gets no answer" with scenarios {
-  sheet = """
-    # Ions
-    Al(s) + Cu2^+(aq) -> Al3^+(aq) + Cu(s)
-
-    I2 + I^- -> I3^-
-    MnO4^- + SO32^- + H^+ -> Mn^2+ + SO42^- + H2O
-    Fe^3+ + CN^- -> [Fe(CN)6]3^-
-    H2 + O2 -> H2O
-    """
-  key = """
-    1. Al(s) + Cu2^+(aq) -> Al3^+(aq) + Cu(s)
-       Not understood: line 2, column 11: type Cu^2+ for a charge of 2, or Cu2^1+ for a charge of 1.
-
-    2. I2 + I^- -> I3^-
-       Not understood: line 4, column 14: type I^3- for a charge of 3, or I3^1- for a charge of 1.
-
-    3. MnO4^- + SO32^- + H^+ -> Mn^2+ + SO42^- + H2O
-       Not understood: line 5, column 13: type SO3^2- for a charge of 2, or SO32^1- for a charge of 1.
-
-    4. Fe^3+ + CN^- -> [Fe(CN)6]3^-
-       Not understood: line 6, column 26: type [Fe(CN)6]^3- for a charge of 3, or [Fe(CN)6]3^1- for a charge of 1.
-
-    5. H2 + O2 -> H2O
-       Balanced: 2 H2 + O2 -> 2 H2O
-                 left  right
-         H          4      4
-         O          2      2
-         charge     0      0
-
-    """
-  check_key(sheet, key, need_a_look: "4 of 5")
-}
-
-test "either meaning is answered once the charge has its number" with scenarios {
-  sheet = """
-    Cu + Ag^+ -> Cu^2+ + Ag
-    Cu + Ag^+ -> Cu2^1+ + Ag
-    I2 + I^- -> I3^1-
-    """
-  key = """
-    1. Cu + Ag^+ -> Cu^2+ + Ag
-       Balanced: Cu + 2 Ag^+ -> Cu^2+ + 2 Ag
-                 left  right
-         Cu         1      1
-         Ag         2      2
-         charge    +2     +2
-
-    2. Cu + Ag^+ -> Cu2^1+ + Ag
-       Balanced: 2 Cu + Ag^+ -> Cu2^1+ + Ag
-                 left  right
-         Cu         2      2
-         Ag         1      1
-         charge    +1     +1
-
-    3. I2 + I^- -> I3^1-
-       Balanced: I2 + I^- -> I3^1-
-                 left  right
-         I          3      3
-         charge    -1     -1
-
-    """
-  check_key(sheet, key)
-}
-
-test "other ions need no 1 in their charge" with scenarios {
-  sheet = """
-    Hg2^2+ + Cl^- -> Hg2Cl2
-    NH4^+ + NO3^- -> N2O + H2O
-    Al(OH)3 + OH^- -> Al(OH)4^-
-    C60 + e^- -> C60^-
-    """
-  key = """
-    1. Hg2^2+ + Cl^- -> Hg2Cl2
-       Balanced: Hg2^2+ + 2 Cl^- -> Hg2Cl2
-                 left  right
-         Hg         2      2
-         Cl         2      2
-         charge     0      0
-
-    2. NH4^+ + NO3^- -> N2O + H2O
-       Balanced: NH4^+ + NO3^- -> N2O + 2 H2O
-                 left  right
-         N          2      2
-         H          4      4
-         O          3      3
-         charge     0      0
-
-    3. Al(OH)3 + OH^- -> Al(OH)4^-
-       Balanced: Al(OH)3 + OH^- -> Al(OH)4^-
-                 left  right
-         Al         1      1
-         O          4      4
-         H          4      4
-         charge    -1     -1
-
-    4. C60 + e^- -> C60^-
-       Balanced: C60 + e^- -> C60^-
-                 left  right
-         C         60     60
-         charge    -1     -1
-
-    """
-  check_key(sheet, key)
-}
-
-test "advice to switch two substances says that other changes may work" with scenarios {
-  sheet = """
-    SO2 + NH3 + H2 + N2 + NO -> S8
-    NO + NH3 + H2 + N2 + SO2 -> S8
-    """
-  key = """
-    1. SO2 + NH3 + H2 + N2 + NO -> S8
-       Can't be balanced as written.
-       H2 and NO would have to switch to the right side.
-       Other changes may work too.
-       O appears only on the left side, in SO2 and NO.
-       N appears only on the left side, in NH3, N2 and NO.
-       H appears only on the left side, in NH3 and H2.
-
-    2. NO + NH3 + H2 + N2 + SO2 -> S8
-       Can't be balanced as written.
-       NO and H2 would have to switch to the right side.
-       Or else NO and NH3 would have to switch to the right side.
-       Other changes may work too.
-       N appears only on the left side, in NO, NH3 and N2.
-       O appears only on the left side, in NO and SO2.
-       H appears only on the left side, in NH3 and H2.
-
-    """
-  check_key(sheet, key, need_a_look: "2 of 2")
 }
 
 test "a comment that ends in a lone CR doesn't hide the equation after it" with scenarios {

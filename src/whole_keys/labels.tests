@@ -1,6 +1,6 @@
 // Runs the real main on worksheets whose equations have labels, and compares the whole key.
 import server/scenarios
-import ./test_helpers/tool { check_key }
+import ../test_helpers/tool { check_key }
 
 test "an acidic solution supplies H^+ and water, if they're needed" with scenarios {
   sheet = """
@@ -168,79 +168,6 @@ test "what's typed already isn't added" with scenarios {
 
     """
   check_key(sheet, key)
-}
-
-test "advice names only what was typed, and allows for what may be added" with scenarios {
-  sheet = """
-    MnO4^- + Fe^2+ + H2O -> Mn^2+ + Fe^3+ (acidic)
-    Zn + NO3^- + Na^+ -> Zn^2+ + NH4^+ (acidic)
-    """
-  key = """
-    1. MnO4^- + Fe^2+ + H2O -> Mn^2+ + Fe^3+ (acidic)
-       Can't be balanced as written.
-       H2O would have to switch to the right side.
-       O appears only on the left side, in MnO4^- and H2O.
-
-    2. Zn + NO3^- + Na^+ -> Zn^2+ + NH4^+ (acidic)
-       Can't be balanced as written.
-       Na^+ would have to drop out.
-       Na appears only on the left side, in Na^+.
-
-    """
-  check_key(sheet, key, need_a_look: "2 of 2")
-}
-
-test "a slip is reported as it is without the label" with scenarios {
-  sheet = """
-    Zn -> Zn2^+ (half)
-    Zn -> Zn2+ (half)
-    Zn -> Zn^2+ (neutral)
-    Zn -> Zn^2+ (half)
-    """
-  key = """
-    1. Zn -> Zn2^+ (half)
-       Not understood: line 1, column 9: type Zn^2+ for a charge of 2, or Zn2^1+ for a charge of 1.
-
-    2. Zn -> Zn2+ (half)
-       Not understood: line 2, column 10: a charge needs a ^, as in Na^+ or SO4^2-.
-
-    3. Zn -> Zn^2+ (neutral)
-       Not understood: line 3, column 13: expected + or the end of the equation.
-
-    4. Zn -> Zn^2+ (half)
-       Balanced: Zn -> Zn^2+ + 2 e^-
-                 left  right
-         Zn         1      1
-         charge     0      0
-
-    """
-  check_key(sheet, key, need_a_look: "3 of 4")
-}
-
-test "a half-reaction that lacks half in its label is told so" with scenarios {
-  sheet = """
-    MnO4^- -> Mn^2+ (acidic)
-    MnO4^- -> Mn^2+ (half)
-    MnO4^- + Fe^2+ -> Mn^2+ + Fe^3+
-    """
-  key = """
-    1. MnO4^- -> Mn^2+ (acidic)
-       Can't be balanced as written.
-       Every substance would have to drop out, and switching sides wouldn't help.
-       As a half-reaction it can be balanced: label it (acidic half).
-
-    2. MnO4^- -> Mn^2+ (half)
-       Can't be balanced as written.
-       Every substance would have to drop out, and switching sides wouldn't help.
-       O appears only on the left side, in MnO4^-.
-
-    3. MnO4^- + Fe^2+ -> Mn^2+ + Fe^3+
-       Can't be balanced as written.
-       Every substance would have to drop out, and switching sides wouldn't help.
-       O appears only on the left side, in MnO4^-.
-
-    """
-  check_key(sheet, key, need_a_look: "3 of 3")
 }
 
 test "a half-reaction's examples have electrons, if any answer does" with scenarios {

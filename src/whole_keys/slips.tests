@@ -1,6 +1,6 @@
 // Runs the real main on worksheets that have slips, or only seem to, and compares the whole key.
 import server/scenarios
-import ./test_helpers/tool { check_key }
+import ../test_helpers/tool { check_key }
 
 test "a plus that could be an ion's doesn't join two substances" with scenarios {
   sheet = """
@@ -213,4 +213,165 @@ test "a slip in a charge gets a reason that's about the charge" with scenarios {
 
     """
   check_key(sheet, key, need_a_look: "8 of 8")
+}
+
+test "an ion that could mean two things gets no answer" with scenarios {
+  sheet = """
+    # Ions
+    Al(s) + Cu2^+(aq) -> Al3^+(aq) + Cu(s)
+
+    I2 + I^- -> I3^-
+    MnO4^- + SO32^- + H^+ -> Mn^2+ + SO42^- + H2O
+    Fe^3+ + CN^- -> [Fe(CN)6]3^-
+    H2 + O2 -> H2O
+    """
+  key = """
+    1. Al(s) + Cu2^+(aq) -> Al3^+(aq) + Cu(s)
+       Not understood: line 2, column 11: type Cu^2+ for a charge of 2, or Cu2^1+ for a charge of 1.
+
+    2. I2 + I^- -> I3^-
+       Not understood: line 4, column 14: type I^3- for a charge of 3, or I3^1- for a charge of 1.
+
+    3. MnO4^- + SO32^- + H^+ -> Mn^2+ + SO42^- + H2O
+       Not understood: line 5, column 13: type SO3^2- for a charge of 2, or SO32^1- for a charge of 1.
+
+    4. Fe^3+ + CN^- -> [Fe(CN)6]3^-
+       Not understood: line 6, column 26: type [Fe(CN)6]^3- for a charge of 3, or [Fe(CN)6]3^1- for a charge of 1.
+
+    5. H2 + O2 -> H2O
+       Balanced: 2 H2 + O2 -> 2 H2O
+                 left  right
+         H          4      4
+         O          2      2
+         charge     0      0
+
+    """
+  check_key(sheet, key, need_a_look: "4 of 5")
+}
+
+test "either meaning is answered once the charge has its number" with scenarios {
+  sheet = """
+    Cu + Ag^+ -> Cu^2+ + Ag
+    Cu + Ag^+ -> Cu2^1+ + Ag
+    I2 + I^- -> I3^1-
+    """
+  key = """
+    1. Cu + Ag^+ -> Cu^2+ + Ag
+       Balanced: Cu + 2 Ag^+ -> Cu^2+ + 2 Ag
+                 left  right
+         Cu         1      1
+         Ag         2      2
+         charge    +2     +2
+
+    2. Cu + Ag^+ -> Cu2^1+ + Ag
+       Balanced: 2 Cu + Ag^+ -> Cu2^1+ + Ag
+                 left  right
+         Cu         2      2
+         Ag         1      1
+         charge    +1     +1
+
+    3. I2 + I^- -> I3^1-
+       Balanced: I2 + I^- -> I3^1-
+                 left  right
+         I          3      3
+         charge    -1     -1
+
+    """
+  check_key(sheet, key)
+}
+
+test "other ions need no 1 in their charge" with scenarios {
+  sheet = """
+    Hg2^2+ + Cl^- -> Hg2Cl2
+    NH4^+ + NO3^- -> N2O + H2O
+    Al(OH)3 + OH^- -> Al(OH)4^-
+    C60 + e^- -> C60^-
+    """
+  key = """
+    1. Hg2^2+ + Cl^- -> Hg2Cl2
+       Balanced: Hg2^2+ + 2 Cl^- -> Hg2Cl2
+                 left  right
+         Hg         2      2
+         Cl         2      2
+         charge     0      0
+
+    2. NH4^+ + NO3^- -> N2O + H2O
+       Balanced: NH4^+ + NO3^- -> N2O + 2 H2O
+                 left  right
+         N          2      2
+         H          4      4
+         O          3      3
+         charge     0      0
+
+    3. Al(OH)3 + OH^- -> Al(OH)4^-
+       Balanced: Al(OH)3 + OH^- -> Al(OH)4^-
+                 left  right
+         Al         1      1
+         O          4      4
+         H          4      4
+         charge    -1     -1
+
+    4. C60 + e^- -> C60^-
+       Balanced: C60 + e^- -> C60^-
+                 left  right
+         C         60     60
+         charge    -1     -1
+
+    """
+  check_key(sheet, key)
+}
+
+test "a slip's column counts the characters that were given" with scenarios {
+  sheet = """
+    C + O₂ → C₀₂
+    Fe²⁺ → Fe⁺³ (half)
+    H₂ + O² → H₂O
+    N₂ + H₂ → NH₃
+    """
+  key = """
+    1. C + O₂ → C₀₂
+       Not understood: line 1, column 11: a number can't start with 0 (oxygen is the letter O).
+
+    2. Fe²⁺ → Fe⁺³ (half)
+       Not understood: line 2, column 11: a charge's sign comes last, as in SO4^2-.
+
+    3. H₂ + O² → H₂O
+       Not understood: line 3, column 8: expected + or -, as in Na^+ or SO4^2-.
+
+    4. N₂ + H₂ → NH₃
+       Balanced: N₂ + 3 H₂ -> 2 NH₃
+                 left  right
+         N          2      2
+         H          6      6
+         charge     0      0
+
+    """
+  check_key(sheet, key, need_a_look: "3 of 4")
+}
+
+test "a slip is reported as it is without the label" with scenarios {
+  sheet = """
+    Zn -> Zn2^+ (half)
+    Zn -> Zn2+ (half)
+    Zn -> Zn^2+ (neutral)
+    Zn -> Zn^2+ (half)
+    """
+  key = """
+    1. Zn -> Zn2^+ (half)
+       Not understood: line 1, column 9: type Zn^2+ for a charge of 2, or Zn2^1+ for a charge of 1.
+
+    2. Zn -> Zn2+ (half)
+       Not understood: line 2, column 10: a charge needs a ^, as in Na^+ or SO4^2-.
+
+    3. Zn -> Zn^2+ (neutral)
+       Not understood: line 3, column 13: expected + or the end of the equation.
+
+    4. Zn -> Zn^2+ (half)
+       Balanced: Zn -> Zn^2+ + 2 e^-
+                 left  right
+         Zn         1      1
+         charge     0      0
+
+    """
+  check_key(sheet, key, need_a_look: "3 of 4")
 }

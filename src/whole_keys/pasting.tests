@@ -1,7 +1,7 @@
 // Runs the real main on worksheets that have subscripts and superscripts, and compares the whole
 // key.
 import server/scenarios
-import ./test_helpers/tool { check_key }
+import ../test_helpers/tool { check_key }
 
 test "subscripts are counted, and printed as they were given" with scenarios {
   sheet = """
@@ -46,21 +46,6 @@ test "subscripts are counted, and printed as they were given" with scenarios {
 
     """
   check_key(sheet, key)
-}
-
-test "advice names formulas as they were given" with scenarios {
-  sheet = """
-    NaOH + HCl + H₂O → NaCl
-    """
-  key = """
-    1. NaOH + HCl + H₂O → NaCl
-       Can't be balanced as written.
-       H₂O would have to switch to the right side.
-       O appears only on the left side, in NaOH and H₂O.
-       H appears only on the left side, in NaOH, HCl and H₂O.
-
-    """
-  check_key(sheet, key, need_a_look: "1 of 1")
 }
 
 test "superscripts are charges" with scenarios {
@@ -129,34 +114,6 @@ test "the styles may be mixed in an equation or a formula" with scenarios {
 
     """
   check_key(sheet, key)
-}
-
-test "a slip's column counts the characters that were given" with scenarios {
-  sheet = """
-    C + O₂ → C₀₂
-    Fe²⁺ → Fe⁺³ (half)
-    H₂ + O² → H₂O
-    N₂ + H₂ → NH₃
-    """
-  key = """
-    1. C + O₂ → C₀₂
-       Not understood: line 1, column 11: a number can't start with 0 (oxygen is the letter O).
-
-    2. Fe²⁺ → Fe⁺³ (half)
-       Not understood: line 2, column 11: a charge's sign comes last, as in SO4^2-.
-
-    3. H₂ + O² → H₂O
-       Not understood: line 3, column 8: expected + or -, as in Na^+ or SO4^2-.
-
-    4. N₂ + H₂ → NH₃
-       Balanced: N₂ + 3 H₂ -> 2 NH₃
-                 left  right
-         N          2      2
-         H          6      6
-         charge     0      0
-
-    """
-  check_key(sheet, key, need_a_look: "3 of 4")
 }
 
 test "what's added is formatted if any substance is" with scenarios {
