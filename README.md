@@ -202,7 +202,7 @@ It isn't proved that the program finishes, or that it never crashes.
   name. Labels such as `(II)` and `(S)` are added to generated formulas, and mustn't add atoms.
   Generated ions have their caret moved one place late, and must be refused by the rule above.
 - That a + which could be a charge is refused, and so is a count of 1, and the reasons for those, for
-  decimals and for slips in a charge. src/mistyping.tests makes each slip in generated formulas.
+  decimals and for slips in a charge. src/generated_slips.tests makes each slip in generated formulas.
 - That subscripts and superscripts mean what plain characters do. Generated formulas are partly
   formatted, and compared with the second reader. Generated equations must get the same entry either
   way, apart from how their formulas are printed.

@@ -2,7 +2,8 @@ fn sides(line: Str) -> Text {
   parse(line).substances.map(substance => "{substance.side} {substance.formula.text}").join(", ")
 }
 
-fn refusal(line: Str) -> Text {
+// Returns the column and the reason for a line's slip, or "accepted".
+pub fn refusal(line: Str) -> Text {
   _ = parse(line) catch e { return "{e.column}: {e.message}" }
   "accepted"
 }

@@ -1,7 +1,7 @@
 import big { Integer }
 import random
-import ./pasting
-import ./plain_reader
+import ./test_helpers/plain_reader
+import ./test_helpers/restyling
 
 fn parse(text: Str) -> Formula {
   var input = scan.new(text)
@@ -306,7 +306,7 @@ test "a formula is never guessed at, whichever characters are raised or lowered"
   seed: u64,
 ) {
   var rng = random.new(seed)
-  pasted = pasting.partly_formatted(draft.typed(), edit rng)
+  pasted = restyling.partly_formatted(draft.typed(), edit rng)
   expect plain_reader.counts_in(pasted) == plain_reader.counts_in(draft.typed())
   _ = check_against_plain_reader(pasted)
 

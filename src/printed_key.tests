@@ -5,9 +5,9 @@ import random { Rng }
 import server/scenarios { run_command }
 import ./elements
 import ./equations
-import ./pasting
-import ./plain_reader
 import ./solver
+import ./test_helpers/plain_reader
+import ./test_helpers/restyling
 import ./test_helpers/tool { with_tool }
 
 data Term { formula: Text, is_left: Bool }
@@ -466,13 +466,16 @@ test "a pasted equation gets the entry that it gets in plain characters" (seed: 
   ending = ["", " (acidic)", " (basic)", " (half)", " (acidic half)", " (basic half)"][rng.below(6)]
   var plain = List<Text>(), pasted = List<Text>()
   for terms in [planted_equation(edit rng), random_skeleton(edit rng)] {
-    formatted =
-      terms.map(term => Term { ..term, formula: pasting.partly_formatted(term.formula, edit rng) })
+    formatted = terms.map(term => Term {
+      ..term,
+      formula: restyling.partly_formatted(term.formula, edit rng),
+    })
+
     plain.push(typed(terms) + ending)
     pasted.push(typed(formatted) + ending)
   }
 
   with_tool(() => {
-    expect entries_for(pasted).map(entry => pasting.retyped(entry)) == entries_for(plain)
+    expect entries_for(pasted).map(entry => restyling.retyped(entry)) == entries_for(plain)
   })
 }

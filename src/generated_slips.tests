@@ -1,12 +1,7 @@
 // Draws formulas that are well formed, makes one kind of slip in them, and checks what's said of
 // the whole line.
 import random { Rng }
-import ./equations
-
-fn refusal(line: Str) -> Text {
-  _ = equations.parse(line) catch e { return "{e.column}: {e.message}" }
-  "accepted"
-}
+import ./equations { refusal }
 
 // Checks that the line in these two pieces is refused where the second begins.
 fn check_refused(before: Str, rest: Str, reason: Str) {

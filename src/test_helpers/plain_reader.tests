@@ -1,7 +1,7 @@
 // A second reader of formulas, for tests to compare with. It's written from README.md, cuts the
 // text apart from the right, and counts in numbers of any size.
 import big { Integer }
-import ./elements
+import ../elements
 
 const digits = ascii_set("0123456789")
 
