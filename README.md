@@ -213,7 +213,7 @@ It isn't proved that the program finishes, or that it never crashes.
 - That each line of the worksheet reaches the key, whatever its line breaks and spaces, and the exit
   codes.
 
-src/printed_key.tests reads the printed key back for generated equations of up to 15 substances. It
+src/generated_keys/ reads the printed key back for generated equations of up to 15 substances. It
 recounts them, follows the advice, and looks for repeats where a formula is written twice. It also
 compares a labelled equation's entry with those for each way to place its additions by hand.
 src/model.tests compares the solver with a separate model on small ones, with labels and without.
