@@ -24,6 +24,36 @@ test "a worksheet is read from a file or from standard input" with scenarios {
   })
 }
 
+test "a worksheet that was saved on Windows gets its key" with scenarios {
+  sheet = "\u{feff}# Week 4\r\n\r\n  Fe +\tO2 = Fe2O3\r\n"
+    + "K4[Fe(CN)6] + H2SO4 + H2O -> K2SO4 + FeSO4 + (NH4)2SO4 + CO\r\n"
+  key = """
+    1. Fe + O2 = Fe2O3
+       Balanced: 4 Fe + 3 O2 -> 2 Fe2O3
+                 left  right
+         Fe         4      4
+         O          6      6
+         charge     0      0
+
+    2. K4[Fe(CN)6] + H2SO4 + H2O -> K2SO4 + FeSO4 + (NH4)2SO4 + CO
+       Balanced: K4[Fe(CN)6] + 6 H2SO4 + 6 H2O -> 2 K2SO4 + FeSO4 + 3 (NH4)2SO4 + 6 CO
+                 left  right
+         K          4      4
+         Fe         1      1
+         C          6      6
+         N          6      6
+         H         24     24
+         S          6      6
+         O         30     30
+         charge     0      0
+
+    """
+  with_tool(() => {
+    write_file("week4.txt", sheet)
+    expect run_command("week4.txt") == CommandResult { stdout: key }
+  })
+}
+
 test "a bad equation keeps its number, and doesn't stop the others" with scenarios {
   with_tool(() => {
     write_file("mixed", concat([

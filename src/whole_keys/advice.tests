@@ -89,3 +89,30 @@ test "a half-reaction that lacks half in its label is told so" with scenarios {
     """
   check_key(sheet, key, need_a_look: "3 of 3")
 }
+
+test "advice names what has to drop out or switch sides" with scenarios {
+  sheet = """
+    CH4 + Ar -> CO2 + H2O + O2
+    SO2 + H2O + O2 -> H2SO3
+    H2 -> O2 (acidic)
+    """
+  key = """
+    1. CH4 + Ar -> CO2 + H2O + O2
+       Can't be balanced as written.
+       Ar would have to drop out, and O2 would have to switch to the left side.
+       Ar appears only on the left side, in Ar.
+       O appears only on the right side, in CO2, H2O and O2.
+
+    2. SO2 + H2O + O2 -> H2SO3
+       Can't be balanced as written.
+       O2 would have to drop out.
+
+    3. H2 -> O2 (acidic)
+       Can't be balanced as written.
+       O2 would have to switch to the left side.
+       Or else H2 would have to switch to the right side.
+       As a half-reaction it can be balanced: label it (acidic half).
+
+    """
+  check_key(sheet, key, need_a_look: "3 of 3")
+}

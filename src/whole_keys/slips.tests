@@ -375,3 +375,59 @@ test "a slip is reported as it is without the label" with scenarios {
     """
   check_key(sheet, key, need_a_look: "3 of 4")
 }
+
+test "what doesn't belong in a formula is refused" with scenarios {
+  sheet = """
+    2 H2 + O2 -> H2O
+    Cu(II)SO4 + Zn -> ZnSO4 + Cu
+    S(S) + O2(g) -> SO2(g)
+    D2 + O2 -> D2O
+    Cl2 + e- -> Cl^-
+    """
+  key = """
+    1. 2 H2 + O2 -> H2O
+       Not understood: line 1, column 1: expected a formula with no number in front of it.
+
+    2. Cu(II)SO4 + Zn -> ZnSO4 + Cu
+       Not understood: line 2, column 4: leave out the oxidation state II, or if it's atoms, their brackets.
+
+    3. S(S) + O2(g) -> SO2(g)
+       Not understood: line 3, column 3: a solid is typed as (s), and a last sulfur atom without brackets.
+
+    4. D2 + O2 -> D2O
+       Not understood: line 4, column 1: D isn't an element.
+
+    5. Cl2 + e- -> Cl^-
+       Not understood: line 5, column 7: an electron is typed as e^-.
+
+    """
+  check_key(sheet, key, need_a_look: "5 of 5")
+}
+
+test "a line gets the reason for its first slip, if it has one" with scenarios {
+  sheet = """
+    Na^++ Cl^- -> NaCl
+    Ca^++ + Cl^- -> CaCl2
+    NH4+ OH- -> NH3 + H2O
+    HC1 + CL2 -> H2
+    """
+  key = """
+    1. Na^++ Cl^- -> NaCl
+       Balanced: Na^+ + Cl^- -> NaCl
+                 left  right
+         Na         1      1
+         Cl         1      1
+         charge     0      0
+
+    2. Ca^++ + Cl^- -> CaCl2
+       Not understood: line 2, column 5: a charge has one sign, as in Ca^2+.
+
+    3. NH4+ OH- -> NH3 + H2O
+       Not understood: line 3, column 4: this + needs a space before it, or if it's a charge, type it as in Na^+ or Cu^2+.
+
+    4. HC1 + CL2 -> H2
+       Not understood: line 4, column 3: leave out a count of 1 (Cl has the letter l, and counts must be whole numbers).
+
+    """
+  check_key(sheet, key, need_a_look: "3 of 4")
+}
