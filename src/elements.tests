@@ -32,7 +32,7 @@ test "a capital and up to one small letter is one atom if it's a symbol, and oth
     for ending in [""] + "abcdefghijklmnopqrstuvwxyz".char_list().map(small => "{small}") {
       symbol = "{capital}{ending}"
       var input = scan.new(symbol)
-      formula = formulas.read_formula(edit input) catch e {
+      formula = formulas.read_formula(edit input).formula catch e {
         expect not known.has(symbol) and e.message == "{symbol} isn't an element"
         continue
       }

@@ -1,6 +1,6 @@
 // Reads an unbalanced equation, such as "Fe + O2 -> Fe2O3" or "Zn -> Zn^2+ (half)".
 import scan { Scanner }
-import ./formulas { Formula }
+import ./formulas { Formula, Reading }
 import ./labels { Label }
 
 pub type Side = left | right
@@ -55,8 +55,7 @@ fn read_side(edit input: Scanner, side: Side, edit substances: List<Substance>) 
 
 // Reads a formula, and refuses the slips that depend on what follows it.
 fn read_substance(edit input: Scanner) -> Formula {
-  start = input.offset()
-  formula = formulas.read_formula(edit input)
+  Reading { formula, count_of_one } = formulas.read_formula(edit input)
   if formula.charge != 0 and not formula.has_state() and has_second_sign(input) {
     fail input.error("a charge has one sign, as in Ca^2+")
   }
@@ -64,9 +63,9 @@ fn read_substance(edit input: Scanner) -> Formula {
   if has_bare_charge(input) { fail input.error("a charge needs a ^, as in Na^+ or SO4^2-") }
 
   // Any other slip in the substance is reported instead, such as the point in Cu1.8S.
-  if formula.find_count_of_one() is some(at) and is_substance_end(input) {
+  if count_of_one is some(at) and is_substance_end(input) {
     fail input.error_at(
-      start + at,
+      at,
       "leave out a count of 1 (Cl has the letter l, and counts must be whole numbers)",
     )
   }

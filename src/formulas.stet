@@ -36,47 +36,51 @@ pub fn Formula.is_formatted(self) -> Bool {
   @text.chars.any(c => Style.subscript.digits.has(c) or is_superscript(c))
 }
 
-// Returns where its text first has a count of exactly 1. That's seldom meant: HC1 is a scanner's
-// HCl, and Cu1·8S has a raised decimal point.
-pub fn Formula.find_count_of_one(self) -> Size? {
-  var input = scan.new(@text)
-  while input.next() is some(previous) {
-    if previous is not 'A'..='Z' | 'a'..='z' | ')' | ']' { continue }
-    at = input.offset()
-    if input.eat_chars_while(c => c is '0'..='9' | '₀'..='₉') is "1" | "₁" { return at }
-  }
+// A formula that was just read. `count_of_one` is the offset of its first count of exactly 1.
+pub data Reading { formula: Formula, count_of_one: Size? = none }
 
-  none
+// Digits as they were typed, from the offset `start`.
+type TypedNumber { value: Int, style: Style, start: Size }
+
+// What the reader has seen of a formula's counts so far.
+type CountsSeen {
+  outer_units: Int = 0,        // The symbols and groups that aren't inside a group.
+  last: TypedNumber? = none,   // The count of the latest symbol or group, unless it was left out.
+  first_one_at: Size? = none,  // The offset of the first count of exactly 1.
 }
 
 // Reads the formula that comes next, and leaves `input` just after it.
-pub fn read_formula(edit input: Scanner) -> Formula {
+pub fn read_formula(edit input: Scanner) -> Reading {
   start = input.offset()
   if input.eat("e^-") or input.eat("e⁻") {
-    return Formula { text: input.text_since(start), atoms: Map(), charge: -1 }
+    return Reading { formula: Formula { text: input.text_since(start), atoms: Map(), charge: -1 } }
   }
 
   if input.rest.starts_with("e-") { fail input.error("an electron is typed as e^-") }
 
-  var atoms = read_atoms(edit input)
+  var seen = CountsSeen {}
+  var atoms = read_atoms(edit input, edit seen)
   while input.eat("*") or input.eat("·") {
-    molecules = read_copies(edit input, :plain)
-    water = read_atoms(edit input)
+    molecules = copies_for(read_number(edit input, :plain), input)
+    water = read_atoms(edit input, edit seen)
     add_atoms(edit atoms, water, molecules, input)
   }
 
-  charge_start = input.offset()
   charge = read_charge(edit input)
-  refuse_late_charge(input, start, charge_start)
+  if charge.is_sign_alone and seen.possible_charge() is some(count) {
+    fail late_caret(input, start, count, charge.value)
+  }
+
   _ = eat_state(edit input)
-  Formula { text: input.text_since(start), atoms, charge }
+  formula = Formula { text: input.text_since(start), atoms, charge: charge.value }
+  Reading { formula, count_of_one: seen.first_one_at }
 }
 
 // A bracket that hasn't been closed yet, with the atoms that came before it.
 type OpenGroup { closer: Text, atoms_before: Atoms }
 
 // Reads elements and bracketed groups. Open groups wait in a list, so they can nest to any depth.
-fn read_atoms(edit input: Scanner) -> Atoms {
+fn read_atoms(edit input: Scanner, edit seen: CountsSeen) -> Atoms {
   start = input.offset()
   var atoms: Atoms = Map(), open_groups = List<OpenGroup>()
   while state_ahead(input) is none {
@@ -85,12 +89,12 @@ fn read_atoms(edit input: Scanner) -> Atoms {
       open_groups.push(OpenGroup { closer, atoms_before: replace(edit atoms, Map()) })
     } else if input.peek() is some('A'..='Z') {
       symbol = read_symbol(edit input)
-      count = read_count(edit input)
+      count = read_count(edit input, edit seen, is_outer: open_groups.is_empty())
       add_atoms(edit atoms, Map.of_pairs([(symbol, Count(1))]), count, input)
     } else if not atoms.is_empty() and open_groups.pop() is some(group) {
       if not input.eat(group.closer) { fail input.error("expected {group.closer}") }
       inside = replace(edit atoms, group.atoms_before)
-      count = read_count(edit input)
+      count = read_count(edit input, edit seen, is_outer: open_groups.is_empty())
       add_atoms(edit atoms, inside, count, input)
     } else {
       break
@@ -152,44 +156,62 @@ fn digit_style(input: Scanner) -> Style? {
 }
 
 // Reads the count after a symbol or a closing bracket.
-fn read_count(edit input: Scanner) -> Count {
+fn read_count(edit input: Scanner, edit seen: CountsSeen, is_outer: Bool) -> Count {
   style: Style = if digit_style(input) == :subscript { :subscript } else { :plain }
-  count = read_copies(edit input, style)
+  number = read_number(edit input, style)
+  count = copies_for(number, input)
 
   // Otherwise H₂0 would be twenty hydrogen atoms, and SO₄2^- would have 42 of oxygen.
   if digit_style(input) is some(:plain | :subscript) {
     fail input.error("a count can't mix plain digits and subscripts")
   }
 
+  seen.add(number, is_outer)
   count
 }
 
-// Reads how many there are of an atom, a group or a hydrate's molecule.
-fn read_copies(edit input: Scanner, style: Style) -> Count {
-  start = input.offset()
-  number = read_number(edit input, style)
+fn CountsSeen.add(edit self, count: TypedNumber?, is_outer: Bool) {
+  if is_outer { @outer_units += 1 }
+  @last = count
+  if @first_one_at is none and count is some(typed) and typed.value == 1 {
+    @first_one_at = typed.start
+  }
+}
+
+// Returns the last count, if its last digit could be meant as a charge, as in Cu2^+ and SO42^-. A
+// subscript is always a count, and so is one digit after several symbols or groups, as in NH4^+.
+fn CountsSeen.possible_charge(self) -> TypedNumber? {
+  count = try @last
+  is_possible =
+    count.style is :plain and count.value % 10 >= 2 and (count.value >= 10 or @outer_units == 1)
+  if is_possible { count } else { none }
+}
+
+// Says how many there are of an atom, a group or a hydrate's molecule, given the number that ends
+// at `input`'s position.
+fn copies_for(number: TypedNumber?, input: Scanner) -> Count {
   if is_at_decimal_point(input) { fail input.error(reason_for_dot) }
 
   // Otherwise C02, a common slip for CO2, would be two carbon atoms.
-  number else fail input.error_at(start, "a number can't start with 0 (oxygen is the letter O)")
+  typed = number else return 1
+  Count.of(typed.value)
+    else fail input.error_at(typed.start, "a number can't start with 0 (oxygen is the letter O)")
 }
 
 fn is_at_decimal_point(take input: Scanner) -> Bool {
   input.eat(".") and digit_style(input) is some(:plain | :subscript)
 }
 
-// Reads a number, which is 1 if it's left out. If it starts with 0, this reads only that, and
-// returns none.
-fn read_number(edit input: Scanner, style: Style) -> Count? {
+// Reads a number, if one comes next. No number has a leading 0, so a 0 is read by itself.
+fn read_number(edit input: Scanner, style: Style) -> TypedNumber? {
   start = input.offset()
-  first = read_digit(edit input, style) else return 1
-  var number = try Count.of(first)
-  while read_digit(edit input, style) is some(digit) {
-    number = number.checked_mul(10)?.checked_add(digit)
+  var value: Int = try read_digit(edit input, style)
+  while value != 0 and read_digit(edit input, style) is some(digit) {
+    value = value.checked_mul(10)?.checked_add(digit)
       else fail input.error_at(start, "this number is too large to check")
   }
 
-  number
+  TypedNumber { value, style, start }
 }
 
 fn read_digit(edit input: Scanner, style: Style) -> Size? {
@@ -198,24 +220,29 @@ fn read_digit(edit input: Scanner, style: Style) -> Size? {
   digit
 }
 
+// `is_sign_alone` means that it has a sign with no number, as in Na^+.
+type TypedCharge { value: Int, is_sign_alone: Bool = false }
+
 // Reads a charge, which is 0 if it's left out.
-fn read_charge(edit input: Scanner) -> Int {
+fn read_charge(edit input: Scanner) -> TypedCharge {
   if input.eat("^") {
     read_signed(edit input, :plain, "+", "-")
   } else if input.peek() is some(next) and is_superscript(next) {
     read_signed(edit input, :superscript, "⁺", "⁻")
   } else {
-    0
+    TypedCharge { value: 0 }
   }
 }
 
 fn is_superscript(c: Char) -> Bool { c is '⁺' | '⁻' or Style.superscript.digits.has(c) }
 
 // Reads a number and then its sign.
-fn read_signed(edit input: Scanner, style: Style, plus: Str, minus: Str) -> Int {
-  start = input.offset()
-  size = read_number(edit input, style)
-    else fail input.error_at(start, "a charge can't start with 0 (leave it out if there's none)")
+fn read_signed(edit input: Scanner, style: Style, plus: Str, minus: Str) -> TypedCharge {
+  number = read_number(edit input, style)
+  if number is some(typed) and typed.value == 0 {
+    fail input.error_at(typed.start, "a charge can't start with 0 (leave it out if there's none)")
+  }
+
   is_positive = input.eat(plus)
   if not is_positive and not input.eat(minus) {
     if changes_style(input, style) {
@@ -227,58 +254,30 @@ fn read_signed(edit input: Scanner, style: Style, plus: Str, minus: Str) -> Int 
 
   if digit_style(input) is not none { fail input.error("a charge's sign comes last, as in SO4^2-") }
 
-  if is_positive { size } else { -size }
+  size = number?.value else 1
+  TypedCharge { value: if is_positive { size } else { -size }, is_sign_alone: number is none }
 }
 
 // Whether a charge that began in this style goes on in the other. The - of an arrow is no sign.
 fn changes_style(input: Scanner, style: Style) -> Bool {
   next = input.peek() else return false
   if style is :plain { return is_superscript(next) }
-  next is '0'..='9' | '+' | '-' | '^' and not input.rest.starts_with("->")
+  digit_style(input) == :plain or (next is '+' | '-' | '^' and not input.rest.starts_with("->"))
 }
 
-// Fails if the ion that was just read, from `start`, may have its charge's number in its last
-// count, as Cu2^+, Cu2⁺ and SO42^- do. A subscript is always a count, and so is one digit after
-// several symbols or groups, as in NH4^+.
-fn refuse_late_charge(input: Scanner, start: Size, charge_start: Size) {
-  sign = match input.text_since(charge_start) {
-    "^+" | "⁺" => "+"
-    "^-" | "⁻" => "-"
-    else => return
-  }
+// Gives both ways to type the ion that was just read, from `start`, whose last count may end in its
+// charge.
+fn late_caret(input: Scanner, start: Size, count: TypedNumber, charge: Int) -> scan.ParseError {
+  stem = input.text_since(start)[..count.start - start]
+  (rest, digit) = (count.value / 10, count.value % 10)
+  sign = if charge > 0 { "+" } else { "-" }
 
-  body = input.text_since(start)[..charge_start - start]
-  if body.bytes.last() is not some('2'..='9') { return }
-
-  at = body.size - 1
-  (before, digit) = (body[..at], body[at..])
-  is_long_count = ends_in_digit(before)
-  if is_long_count or outer_unit_count(before) == 1 {
-    // C6H13^+ gets C6H^3+, since a count of 1 would be refused in its turn.
-    ion = if before.strip_suffix("1") is some(rest) and not ends_in_digit(rest) {
-      rest
-    } else {
-      before
-    }
-
-    fail input.error_at(
-      start + at,
-      "type {ion}^{digit}{sign} for a charge of {digit}, or {body}^1{sign} for a charge of 1",
-    )
-  }
-}
-
-fn ends_in_digit(text: Str) -> Bool { text.bytes.last() is some('0'..='9') }
-
-// Counts the symbols and bracketed groups that aren't inside a group.
-fn outer_unit_count(formula: Str) -> Int {
-  var units = 0, depth = 0
-  for c in formula.bytes {
-    if depth == 0 and c is 'A'..='Z' | '(' | '[' { units += 1 }
-    if c is '(' | '[' { depth += 1 } else if c is ')' | ']' { depth -= 1 }
-  }
-
-  units
+  // C6H13^+ gets C6H^3+, since a count of 1 would be refused in its turn.
+  (ion, body) = (if rest > 1 { "{stem}{rest}" } else { "{stem}" }, "{stem}{count.value}")
+  input.error_at(
+    start + body.size - 1,
+    "type {ion}^{digit}{sign} for a charge of {digit}, or {body}^1{sign} for a charge of 1",
+  )
 }
 
 // Adds `copies` of a group that ends at `input`'s position.

@@ -5,7 +5,7 @@ import ./test_helpers/restyling
 
 fn parse(text: Str) -> Formula {
   var input = scan.new(text)
-  formula = read_formula(edit input)
+  formula = read_formula(edit input).formula
   expect input.is_at_end() and formula.text == text
   formula
 }
@@ -170,7 +170,7 @@ fn check_against_plain_reader(text: Str) -> Bool {
     and not plain_reader.is_ambiguous(text)
 
   var input = scan.new(text)
-  formula = read_formula(edit input) catch _ {
+  formula = read_formula(edit input).formula catch _ {
     expect not is_checkable
     return false
   }
@@ -327,7 +327,7 @@ fn check_adds_no_atoms(bare: Str, labeled: Str) {
 
 fn atoms_if_accepted(text: Str) -> Atoms? {
   var input = scan.new(text)
-  formula = read_formula(edit input) catch _ { return none }
+  formula = read_formula(edit input).formula catch _ { return none }
   if input.is_at_end() { formula.atoms } else { none }
 }
 

@@ -58,5 +58,7 @@ fn is_typed(text: Str, typed: [Formula]) -> Bool {
 
 fn read(text: Str) -> Formula {
   var input = scan.new(text)
-  formulas.read_formula(edit input) catch _ { panic("an addition's formula is well formed") }
+  formulas.read_formula(edit input).formula catch _ {
+    panic("an addition's formula is well formed")
+  }
 }
