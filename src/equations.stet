@@ -2,6 +2,7 @@
 import scan { Scanner }
 import ./formulas { Formula, Reading }
 import ./labels { Label }
+import ./slips { Slip }
 
 pub type Side = left | right
 
@@ -44,9 +45,7 @@ pub fn parse(line: Str) -> Equation {
 
 fn read_side(edit input: Scanner, side: Side, edit substances: List<Substance>) {
   loop {
-    if input.skip_to_token() is some('1'..='9') {
-      fail input.error("expected a formula with no number in front of it")
-    }
+    if input.skip_to_token() is some('1'..='9') { fail Slip.coefficient.here(input) }
 
     substances.push(Substance { side, formula: read_substance(edit input) })
     if not input.eat_token("+") { return }
@@ -57,24 +56,17 @@ fn read_side(edit input: Scanner, side: Side, edit substances: List<Substance>) 
 fn read_substance(edit input: Scanner) -> Formula {
   Reading { formula, count_of_one } = formulas.read_formula(edit input)
   if formula.charge != 0 and not formula.has_state() and has_second_sign(input) {
-    fail input.error("a charge has one sign, as in Ca^2+")
+    fail Slip.second_sign.here(input)
   }
 
-  if has_bare_charge(input) { fail input.error("a charge needs a ^, as in Na^+ or SO4^2-") }
+  if has_bare_charge(input) { fail Slip.bare_charge.here(input) }
 
   // Any other slip in the substance is reported instead, such as the point in Cu1.8S.
-  if count_of_one is some(at) and is_substance_end(input) {
-    fail input.error_at(
-      at,
-      "leave out a count of 1 (Cl has the letter l, and counts must be whole numbers)",
-    )
-  }
+  if count_of_one is some(at) and is_substance_end(input) { fail Slip.count_of_one.at(at, input) }
 
   // The plus in NH4+ OH^- could be a charge, or could join two substances.
   if input.rest.starts_with("+ ") and formula.charge == 0 and not formula.has_state() {
-    fail input.error(
-      "this + needs a space before it, or if it's a charge, type it as in Na^+ or Cu^2+"
-    )
+    fail Slip.touching_plus.here(input)
   }
 
   formula
@@ -102,8 +94,8 @@ fn is_substance_end(take input: Scanner) -> Bool {
 fn eat_arrow(edit input: Scanner) -> Bool { arrows.any(arrow => input.eat(arrow)) }
 
 fn unexpected(input: Scanner, wanted: Str) -> scan.ParseError {
-  if input.rest.starts_with(".") { return input.error(formulas.reason_for_dot) }
-  input.error("expected {wanted}")
+  if input.rest.starts_with(".") { return Slip.dot.here(input) }
+  Slip.missing(wanted).here(input)
 }
 
 // How much of the quantity one molecule or ion has.

@@ -3,6 +3,7 @@
 // right.
 import scan { Scanner }
 import ./elements
+import ./slips { Slip }
 
 pub type Count = Int where it >= 1
 
@@ -23,9 +24,6 @@ const states: List<Text> = ["(s)", "(l)", "(g)", "(aq)"]
 
 // The oxidation states that are also spelled with symbols, those of iodine and vanadium.
 const numerals: List<Text> = ["I", "II", "III", "IV", "V", "VI", "VII", "VIII"]
-
-// We don't take a dot for a hydrate's, since Fe1.5O2 would then have ten oxygen atoms.
-pub const reason_for_dot = "counts must be whole numbers, and a hydrate is typed as CuSO4*5H2O"
 
 pub fn Formula.has_state(self) -> Bool { states.any(state => @text.ends_with(state)) }
 
@@ -56,7 +54,7 @@ pub fn read_formula(edit input: Scanner) -> Reading {
     return Reading { formula: Formula { text: input.text_since(start), atoms: Map(), charge: -1 } }
   }
 
-  if input.rest.starts_with("e-") { fail input.error("an electron is typed as e^-") }
+  if input.rest.starts_with("e-") { fail Slip.bare_electron.here(input) }
 
   var seen = CountsSeen {}
   var atoms = read_atoms(edit input, edit seen)
@@ -92,7 +90,7 @@ fn read_atoms(edit input: Scanner, edit seen: CountsSeen) -> Atoms {
       count = read_count(edit input, edit seen, is_outer: open_groups.is_empty())
       add_atoms(edit atoms, Map.of_pairs([(symbol, Count(1))]), count, input)
     } else if not atoms.is_empty() and open_groups.pop() is some(group) {
-      if not input.eat(group.closer) { fail input.error("expected {group.closer}") }
+      if not input.eat(group.closer) { fail Slip.missing(group.closer).here(input) }
       inside = replace(edit atoms, group.atoms_before)
       count = read_count(edit input, edit seen, is_outer: open_groups.is_empty())
       add_atoms(edit atoms, inside, count, input)
@@ -101,15 +99,12 @@ fn read_atoms(edit input: Scanner, edit seen: CountsSeen) -> Atoms {
     }
   }
 
-  if atoms.is_empty() { fail input.error("expected an element, such as H or Cl") }
-  if open_groups.last() is some(group) { fail input.error("expected {group.closer}") }
+  if atoms.is_empty() { fail Slip.missing("an element, such as H or Cl").here(input) }
+  if open_groups.last() is some(group) { fail Slip.missing(group.closer).here(input) }
 
   // Only the end is a place for a state, so the (S) in CH3C(S)NH2 can only be sulfur.
   if input.text_since(start).ends_with("(S)") {
-    fail input.error_at(
-      input.offset() - "S)".size,
-      "a solid is typed as (s), and a last sulfur atom without brackets",
-    )
+    fail Slip.capital_state.at(input.offset() - "S)".size, input)
   }
 
   atoms
@@ -119,7 +114,7 @@ fn read_atoms(edit input: Scanner, edit seen: CountsSeen) -> Atoms {
 fn refuse_numeral(input: Scanner, closer: Str) {
   numeral = numerals.first_where(each => input.rest.strip_prefix(each)?.starts_with(closer) == true)
     else return
-  fail input.error("leave out the oxidation state {numeral}, or if it's atoms, their brackets")
+  fail Slip.oxidation_state(numeral).here(input)
 }
 
 // Reads an opening bracket, and returns the one that has to close it.
@@ -145,7 +140,7 @@ fn read_symbol(edit input: Scanner) -> Text {
   _ = input.next()
   input.skip_while(lowercase)
   symbol = input.text_since(start)
-  if not elements.symbols.has(symbol) { fail input.error_at(start, "{symbol} isn't an element") }
+  if not elements.symbols.has(symbol) { fail Slip.unknown_symbol(symbol).at(start, input) }
   symbol
 }
 
@@ -162,9 +157,7 @@ fn read_count(edit input: Scanner, edit seen: CountsSeen, is_outer: Bool) -> Cou
   count = copies_for(number, input)
 
   // Otherwise H₂0 would be twenty hydrogen atoms, and SO₄2^- would have 42 of oxygen.
-  if digit_style(input) is some(:plain | :subscript) {
-    fail input.error("a count can't mix plain digits and subscripts")
-  }
+  if digit_style(input) is some(:plain | :subscript) { fail Slip.mixed_count.here(input) }
 
   seen.add(number, is_outer)
   count
@@ -190,12 +183,12 @@ fn CountsSeen.possible_charge(self) -> TypedNumber? {
 // Says how many there are of an atom, a group or a hydrate's molecule, given the number that ends
 // at `input`'s position.
 fn copies_for(number: TypedNumber?, input: Scanner) -> Count {
-  if is_at_decimal_point(input) { fail input.error(reason_for_dot) }
+  // We don't take a point for a hydrate's dot, since Fe1.5O2 would then have ten oxygen atoms.
+  if is_at_decimal_point(input) { fail Slip.dot.here(input) }
 
   // Otherwise C02, a common slip for CO2, would be two carbon atoms.
   typed = number else return 1
-  Count.of(typed.value)
-    else fail input.error_at(typed.start, "a number can't start with 0 (oxygen is the letter O)")
+  Count.of(typed.value) else fail Slip.leading_zero.at(typed.start, input)
 }
 
 fn is_at_decimal_point(take input: Scanner) -> Bool {
@@ -207,8 +200,8 @@ fn read_number(edit input: Scanner, style: Style) -> TypedNumber? {
   start = input.offset()
   var value: Int = try read_digit(edit input, style)
   while value != 0 and read_digit(edit input, style) is some(digit) {
-    value = value.checked_mul(10)?.checked_add(digit)
-      else fail input.error_at(start, "this number is too large to check")
+    value =
+      value.checked_mul(10)?.checked_add(digit) else fail Slip.number_too_large.at(start, input)
   }
 
   TypedNumber { value, style, start }
@@ -239,20 +232,16 @@ fn is_superscript(c: Char) -> Bool { c is '⁺' | '⁻' or Style.superscript.dig
 // Reads a number and then its sign.
 fn read_signed(edit input: Scanner, style: Style, plus: Str, minus: Str) -> TypedCharge {
   number = read_number(edit input, style)
-  if number is some(typed) and typed.value == 0 {
-    fail input.error_at(typed.start, "a charge can't start with 0 (leave it out if there's none)")
-  }
+  if number is some(typed) and typed.value == 0 { fail Slip.zero_charge.at(typed.start, input) }
 
   is_positive = input.eat(plus)
   if not is_positive and not input.eat(minus) {
-    if changes_style(input, style) {
-      fail input.error("a charge can't mix plain characters and superscripts")
-    }
+    if changes_style(input, style) { fail Slip.mixed_charge.here(input) }
 
-    fail input.error("expected + or -, as in Na^+ or SO4^2-")
+    fail Slip.missing("+ or -, as in Na^+ or SO4^2-").here(input)
   }
 
-  if digit_style(input) is not none { fail input.error("a charge's sign comes last, as in SO4^2-") }
+  if digit_style(input) is not none { fail Slip.early_sign.here(input) }
 
   size = number?.value else 1
   TypedCharge { value: if is_positive { size } else { -size }, is_sign_alone: number is none }
@@ -274,10 +263,8 @@ fn late_caret(input: Scanner, start: Size, count: TypedNumber, charge: Int) -> s
 
   // C6H13^+ gets C6H^3+, since a count of 1 would be refused in its turn.
   (ion, body) = (if rest > 1 { "{stem}{rest}" } else { "{stem}" }, "{stem}{count.value}")
-  input.error_at(
-    start + body.size - 1,
-    "type {ion}^{digit}{sign} for a charge of {digit}, or {body}^1{sign} for a charge of 1",
-  )
+  slip = Slip.late_caret(digit, "{ion}^{digit}{sign}", "{body}^1{sign}")
+  slip.at(start + body.size - 1, input)
 }
 
 // Adds `copies` of a group that ends at `input`'s position.
@@ -301,6 +288,6 @@ fn add_atoms(edit atoms: Atoms, group: Atoms, copies: Count, input: Scanner) {
     }
 
     total = count.checked_mul(copies)?.checked_add(atoms.get(symbol) else 0)
-    atoms[symbol] = total else fail input.error("there are too many {symbol} atoms to check")
+    atoms[symbol] = total else fail Slip.too_many_atoms(symbol).here(input)
   }
 }
