@@ -35,68 +35,90 @@ pub fn parse(line: Str) -> Equation {
   (text, ending) = labels.split(line)
   var input = scan.new(text), substances = List<Substance>()
   read_side(edit input, :left, edit substances)
-  if not eat_arrow(edit input) { fail unexpected(input, "+ or ->") }
+  if not eat_arrow(edit input) { fail Slip.missing("+ or ->").here(input) }
 
   read_side(edit input, :right, edit substances)
-  if not input.is_at_end() { fail unexpected(input, "+ or the end of the equation") }
+  if not input.is_at_end() {
+    fail Slip.missing("+ or the end of the equation").here(input)
+  }
+
   typed = Equation { substances }
   if ending is some(label) { typed.labelled(label) } else { typed }
 }
 
 fn read_side(edit input: Scanner, side: Side, edit substances: List<Substance>) {
   loop {
-    if input.skip_to_token() is some('1'..='9') { fail Slip.coefficient.here(input) }
-
     substances.push(Substance { side, formula: read_substance(edit input) })
     if not input.eat_token("+") { return }
   }
 }
 
-// Reads a formula, and refuses the slips that depend on what follows it.
+// What a formula ends with.
+type Ending = atom_or_count | charge | state
+
+// What comes after a formula.
+type Sequel =
+  | sign           // One that's meant as a charge, as in Fe3+ -> Fe or Ca^++ -> Ca.
+  | touching_plus  // A + with a space after it and none before.
+  | boundary       // Any other +, an arrow or the end of the line.
+  | dot
+  | other
+
+// Reads a formula, and refuses the slips that depend on what follows it. The first arm that fits
+// gives the reason.
 fn read_substance(edit input: Scanner) -> Formula {
+  if input.skip_to_token() is some('1'..='9') { fail Slip.coefficient.here(input) }
+
   Reading { formula, count_of_one } = formulas.read_formula(edit input)
-  if formula.charge != 0 and not formula.has_state() and has_second_sign(input) {
-    fail Slip.second_sign.here(input)
+  ending = ending_of(formula)
+  sequel = sequel_at(input, ending)
+  _ = input.skip_to_token()
+  match (ending, sequel, count_of_one) {
+    (:charge, :sign, _) => fail Slip.second_sign.here(input)
+    // The 3 in Fe3+ would be a charge, while the 4 in NH4+ counts atoms.
+    (_, :sign, _) => fail Slip.bare_charge.here(input)
+    (_, :dot, _) => fail Slip.stray_dot.here(input)
+    // `parse` refuses what follows, and that wins over a count of 1.
+    (_, :other, _) => formula
+    // HC1 is a scanner's HCl, and Cu1·8S has a raised decimal point.
+    (_, _, some(at)) => fail Slip.count_of_one.at(at, input)
+    // The plus in NH4+ OH^- could be a charge, or could join two substances.
+    (:atom_or_count, :touching_plus, _) => fail Slip.touching_plus.here(input)
+    (_, :touching_plus | :boundary, none) => formula
   }
-
-  if has_bare_charge(input) { fail Slip.bare_charge.here(input) }
-
-  // Any other slip in the substance is reported instead, such as the point in Cu1.8S.
-  if count_of_one is some(at) and is_substance_end(input) { fail Slip.count_of_one.at(at, input) }
-
-  // The plus in NH4+ OH^- could be a charge, or could join two substances.
-  if input.rest.starts_with("+ ") and formula.charge == 0 and not formula.has_state() {
-    fail Slip.touching_plus.here(input)
-  }
-
-  formula
 }
 
-// Whether the formula that was just read is followed by a sign that's meant as a charge. We don't
-// accept one, since the 3 in Fe3+ would be a charge while the 4 in NH4+ counts atoms.
-fn has_bare_charge(take input: Scanner) -> Bool {
-  if input.eat("+") { return is_substance_end(input) or input.eat_token("(aq)") }
+fn ending_of(formula: Formula) -> Ending {
+  if formula.has_state() { :state } else if formula.charge != 0 { :charge } else { :atom_or_count }
+}
 
+fn sequel_at(take input: Scanner, ending: Ending) -> Sequel {
+  if is_at_sign(input, ending) { return :sign }
+  if input.rest.starts_with("+ ") { return :touching_plus }
+  if is_at_boundary(input) { return :boundary }
+  if input.eat_token(".") { :dot } else { :other }
+}
+
+// Whether a sign comes next that's no part of an arrow, and doesn't join two substances as the
+// second + in Na^++Cl^- does. Straight after a charge, a superscript is taken for one too, and so
+// is a + before any state.
+fn is_at_sign(take input: Scanner, ending: Ending) -> Bool {
+  follows_charge = ending is :charge
+  if input.eat("+") {
+    return is_at_boundary(input)
+      or (follows_charge and formulas.eat_state(edit input))
+      or input.eat_token("(aq)")
+  }
+
+  if input.peek() is some('⁺' | '⁻') { return follows_charge }
   not eat_arrow(edit input) and input.eat("-")
 }
 
-// Whether the sign that was just read has another after it. The + that joins Na^++Cl^- isn't one.
-fn has_second_sign(take input: Scanner) -> Bool {
-  has_bare_charge(input)
-    or input.peek() is some('⁺' | '⁻')
-    or (input.eat("+") and formulas.eat_state(edit input))
-}
-
-fn is_substance_end(take input: Scanner) -> Bool {
+fn is_at_boundary(take input: Scanner) -> Bool {
   input.skip_to_token() is none or eat_arrow(edit input) or input.eat("+")
 }
 
 fn eat_arrow(edit input: Scanner) -> Bool { arrows.any(arrow => input.eat(arrow)) }
-
-fn unexpected(input: Scanner, wanted: Str) -> scan.ParseError {
-  if input.rest.starts_with(".") { return Slip.dot.here(input) }
-  Slip.missing(wanted).here(input)
-}
 
 // How much of the quantity one molecule or ion has.
 pub fn Substance.amount(self, quantity: Quantity) -> Int {

@@ -51,6 +51,12 @@ test "other slips are refused, with their column" {
     == "4: counts must be whole numbers, and a hydrate is typed as CuSO4*5H2O"
 }
 
+test "a dot that follows a whole formula gets a decimal's reason, even after a count of 1" {
+  expect refusal(each("CuSO4.H2O -> Cu", "Cu^2+.5 -> Cu", "H(aq). -> H", "HC1O . -> H"))
+    == "6: counts must be whole numbers, and a hydrate is typed as CuSO4*5H2O"
+  expect refusal("Cu(OH.) -> Cu") == "6: expected )"
+}
+
 test "the quantities are the elements as they first appear, and then the charge" {
   equation = parse("OH^- + H^+ -> H2O + Ne")
   expect equation.quantities() == [:atoms("O"), :atoms("H"), :atoms("Ne"), :charge]

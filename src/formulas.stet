@@ -184,7 +184,7 @@ fn CountsSeen.possible_charge(self) -> TypedNumber? {
 // at `input`'s position.
 fn copies_for(number: TypedNumber?, input: Scanner) -> Count {
   // We don't take a point for a hydrate's dot, since Fe1.5O2 would then have ten oxygen atoms.
-  if is_at_decimal_point(input) { fail Slip.dot.here(input) }
+  if is_at_decimal_point(input) { fail Slip.decimal_point.here(input) }
 
   // Otherwise C02, a common slip for CO2, would be two carbon atoms.
   typed = number else return 1
@@ -237,7 +237,6 @@ fn read_signed(edit input: Scanner, style: Style, plus: Str, minus: Str) -> Type
   is_positive = input.eat(plus)
   if not is_positive and not input.eat(minus) {
     if changes_style(input, style) { fail Slip.mixed_charge.here(input) }
-
     fail Slip.missing("+ or -, as in Na^+ or SO4^2-").here(input)
   }
 

@@ -2,7 +2,8 @@
 //
 // A line is read from left to right, and only its first slip is reported. So a new slip that shows
 // in a formula's own text belongs where formulas.stet reads that part, which fails on the spot. One
-// that depends on what follows the formula belongs in `equations.read_substance`.
+// that depends on what follows the formula is a new arm in `equations.read_substance`, where the
+// first arm that fits wins.
 import scan { ParseError, Scanner }
 
 pub type Slip =
@@ -11,19 +12,20 @@ pub type Slip =
   | unknown_symbol(Text)            // NaCL
   | oxidation_state(numeral: Text)  // Cu(II)SO4
   | capital_state                   // Ni(S)
-  | dot                             // Fe1.5O2, or CuSO4.H2O
+  | decimal_point                   // Fe1.5O2
+  | stray_dot                       // CuSO4.H2O
   | leading_zero                    // C02
   | mixed_count                     // H₂0
   | count_of_one                    // HC1
-  | number_too_large
-  | too_many_atoms(symbol: Text)
-  | bare_electron  // e-
-  | bare_charge    // Fe3+
-  | touching_plus  // NH4+ OH^-
-  | zero_charge    // Fe^0
-  | mixed_charge   // Fe³+
-  | early_sign     // Mg^+2
-  | second_sign    // Ca^++
+  | number_too_large                // H9223372036854775808
+  | too_many_atoms(symbol: Text)    // H9223372036854775807H
+  | bare_electron                   // e-
+  | bare_charge                     // Fe3+
+  | touching_plus                   // NH4+ OH^-
+  | zero_charge                     // Fe^0
+  | mixed_charge                    // Fe³+
+  | early_sign                      // Mg^+2
+  | second_sign                     // Ca^++
   // Cu2^+, with the two ions that it could mean.
   | late_caret(digit: Int, as_charge: Text, as_count: Text)
 
@@ -35,7 +37,8 @@ fn Slip.reason(self) -> Text {
     :oxidation_state(numeral) =>
       "leave out the oxidation state {numeral}, or if it's atoms, their brackets"
     :capital_state => "a solid is typed as (s), and a last sulfur atom without brackets"
-    :dot => "counts must be whole numbers, and a hydrate is typed as CuSO4*5H2O"
+    :decimal_point | :stray_dot =>
+      "counts must be whole numbers, and a hydrate is typed as CuSO4*5H2O"
     :leading_zero => "a number can't start with 0 (oxygen is the letter O)"
     :mixed_count => "a count can't mix plain digits and subscripts"
     :count_of_one =>
