@@ -91,9 +91,9 @@ pub fn System.is_always_zero(self, column: Size) -> Bool {
   )
 }
 
-// Finds the first free column that this pivot's unknown changes with, and returns its place among
-// the free ones.
-pub fn System.first_dependence_of(self, pivot: Size) -> Size? {
+// Finds the first free column that this pivot's unknown changes with, and returns its index among
+// the free values that `solution` takes.
+pub fn System.free_index_for(self, pivot: Size) -> Size? {
   row = try @rows.first_where(each => each.pivot == pivot)
   is_free = @free_columns()
   List
@@ -146,13 +146,13 @@ pub fn System.seek_positive(edit self, wanted: [Bool]) -> Search {
   loop {
     at = @first_short_row(wanted) else return :found
     entries = @rows[at].entries
-    used = List
+    nonzero = List
       .filled_by(@column_count, column => Size(column))
       .filter(column => not entries[column].is_zero())
 
     // A wanted column may only rise from 1, while the others may go either way.
-    entering = used.first_where(column => entries[column].is_negative() or not wanted[column])
-      else return :blocked(used, entries[@column_count..])
+    entering = nonzero.first_where(column => entries[column].is_negative() or not wanted[column])
+      else return :blocked(nonzero, entries[@column_count..])
 
     leaving = @rows.remove(at)
     @add_row(entering, leaving.entries)

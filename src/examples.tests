@@ -1,9 +1,9 @@
-fn solutions_of(matrix: List<List<Int>>) -> List<List<Int>> {
+fn solutions_of(matrix: List<List<Int>>, nonzero_column: Size? = none) -> List<List<Int>> {
   column_count = matrix[0].size
   var system = System.reduce(matrix, column_count)
-  wanted = List.filled(column_count, true)
-  expect system.seek_positive(wanted) == :found
-  small_solutions(system, wanted)
+  must_be_positive = List.filled_by(column_count, column => column != nonzero_column)
+  expect system.seek_positive(must_be_positive) == :found
+  small_solutions(system, Signs { must_be_positive, nonzero_column })
 }
 
 test "the smallest come first, and none is a multiple of another" {
@@ -21,6 +21,16 @@ test "so many free columns that only ones are tried still give three" {
   var row = List.filled(70, 1)
   row[69] = -1
   expect solutions_of([row]).size == 3
+}
+
+test "a column that's 0 in the whole first round is still nonzero in three" {
+  // The first unknown is the last less the one before it.
+  var row = List.filled(12, 0)
+  row[0] = 1
+  row[10] = 1
+  row[11] = -1
+  firsts = solutions_of([row], nonzero_column: 0).map(solution => solution[0])
+  expect firsts == [-1, -2, -3, -4, -5]
 }
 
 expect small_combinations(2).size == 31 * 31

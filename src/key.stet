@@ -4,6 +4,7 @@ part key_claims
 import printf
 import ./alternatives
 import ./equations { Equation, Quantity, Side, Substance }
+import ./examples { example_count }
 import ./labels
 import ./layout { with_tally }
 import ./recount { Balance, Rejection }
@@ -96,7 +97,7 @@ fn several_answers(independent: Int, examples: [Balance], with_electrons: Bool) 
     text.add("Example {at + 1}: {example}")
   }
 
-  if examples.size < solver.example_count {
+  if examples.size < example_count {
     text.add("Examples that were too large to check are left out.\n")
   }
 

@@ -5,14 +5,12 @@ import ./completion { is_completion }
 import ./conservation
 import ./elimination { System, Trace }
 import ./equations { Equation }
-import ./examples
+import ./examples { Signs, example_count }
 import ./fractions
 import ./meaning { Mixture }
 import ./recount { Balance, Rejection }
 import ./repair_audit
 import ./repairs { Proposal, Repair }
-
-pub const example_count = 3
 
 pub type Verdict =
   | single(Balance)
@@ -137,8 +135,9 @@ fn checked_examples(equation: Equation, system: System, electrons: Size?) -> Lis
   claim if succeeds { are_different_examples(result, equation) }
   claim if succeeds and electrons is not none { all_have_electrons(result) }
 
+  signs = Signs { must_be_positive: equation.required(), nonzero_column: electrons }
   var balances = List<Balance>()
-  for amounts in examples.small_solutions(system, equation.required(), used: electrons) {
+  for amounts in examples.small_solutions(system, signs) {
     balance = completion.checked(equation, amounts) catch :too_large { continue }
     has_electrons = balance.equation.substances.any(substance => substance.formula.is_electron())
     if electrons is not none and not has_electrons { fail Rejection.wrong }
