@@ -5,7 +5,7 @@ import printf
 import ./alternatives
 import ./equations { Equation, Quantity, Side, Substance }
 import ./examples { example_count }
-import ./labels
+import ./labels { Label }
 import ./layout { with_tally }
 import ./recount { Balance, Rejection }
 import ./repairs { Repair }
@@ -75,7 +75,7 @@ fn explanation(equation: Equation, verdict: Verdict) -> Text {
     :single(balance) => "Balanced: {with_tally(balance)}"
     :several(independent, examples, with_electrons) =>
       several_answers(independent, examples, with_electrons)
-    :impossible(options) => no_answer(equation, options)
+    :impossible(options, half_label) => no_answer(equation, options, half_label)
   }
 }
 
@@ -104,7 +104,7 @@ fn several_answers(independent: Int, examples: [Balance], with_electrons: Bool) 
   text
 }
 
-fn no_answer(equation: Equation, options: [Repair]) -> Text {
+fn no_answer(equation: Equation, options: [Repair], half_label: Label?) -> Text {
   claim if succeeds { result.starts_with("Can't be balanced as written.\n") }
 
   var text = "Can't be balanced as written.\n"
@@ -125,14 +125,11 @@ fn no_answer(equation: Equation, options: [Repair]) -> Text {
     if one_sided_note(equation, quantity) is some(note) { text.add("{note}\n") }
   }
 
-  if half_reaction_note(equation) is some(note) { text.add("{note}\n") }
-  text
-}
+  if half_label is some(label) {
+    text.add("As a half-reaction it can be balanced: label it {label.text}.\n")
+  }
 
-fn half_reaction_note(equation: Equation) -> Text? {
-  label = try labels.with_half(try equation.label)
-  if not solver.can_be_balanced(equation.labelled(label)) { return none }
-  "As a half-reaction it can be balanced: label it {label.text}."
+  text
 }
 
 // An element that's on only one side usually means a typo or a forgotten substance, unless it's in

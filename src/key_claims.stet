@@ -30,7 +30,7 @@ spec fn reports(text: [u8], verdict: Verdict) -> Bool {
     }
     :several(independent, examples, with_electrons) =>
       reports_several(text, independent, examples, with_electrons)
-    :impossible(_) => text.starts_with("Can't be balanced as written.\n")
+    :impossible(_, _) => text.starts_with("Can't be balanced as written.\n")
   }
 }
 

@@ -141,7 +141,7 @@ fn check_against_model(left: [Species], right: [Species]) -> Text {
 
       "several"
     }
-    :impossible(options) => {
+    :impossible(options, _) => {
       expect not is_possible
       check_repairs(columns, options)
       kind_of(options)
@@ -263,7 +263,7 @@ fn check_completed(left: [Species], right: [Species], ending: Ending) -> Text {
 
       "several"
     }
-    :impossible(options) => {
+    :impossible(options, _) => {
       expect not is_possible
       expect options.all(repair => (repair.dropped + repair.switched).all(at => at < columns.size))
       check_repairs(columns, options)

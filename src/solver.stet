@@ -3,10 +3,11 @@ import ./audit { Ties }
 import ./blends { Blend }
 import ./completion { is_completion }
 import ./conservation
-import ./elimination { System, Trace }
+import ./elimination { System }
 import ./equations { Equation }
 import ./examples { Signs, example_count }
 import ./fractions
+import ./labels { Label }
 import ./meaning { Mixture }
 import ./recount { Balance, Rejection }
 import ./repair_audit
@@ -17,16 +18,15 @@ pub type Verdict =
   // There are fewer than `example_count` examples only if the others were too large to check.
   // `with_electrons` means that they may be added and some answer has them, so each example does.
   | several(independent: Int, examples: List<Balance>, with_electrons: Bool)
-  | impossible(List<Repair>)
+  // `half_label` is a label for a half-reaction that would work in place of the equation's own.
+  | impossible(List<Repair>, half_label: Label?)
 
 // Fails with a recount.Rejection if the verdict can't be checked, or turns out to be wrong.
 pub fn solve(equation: Equation) -> Verdict {
   claim if succeeds { is_true(result, equation) }
 
-  var system = conservation.system_for(equation)
-  if system.seek_positive(equation.required()) is :blocked(_, trace) {
-    return checked_impossible(equation, system, trace)
-  }
+  Attempt { system, is_blocked } = seek_answer(equation)
+  if is_blocked { return checked_impossible(equation, system) }
 
   // One positive solution is enough for the rest to matter, since any other solution can be added
   // to a large multiple of it.
@@ -41,18 +41,30 @@ pub fn solve(equation: Equation) -> Verdict {
 pub fn can_be_balanced(equation: Equation) -> Bool {
   claim if succeeds { result != meaning.has_no_answer(equation) }
 
-  var system = conservation.system_for(equation)
-  if system.seek_positive(equation.required()) is :blocked(_, trace) {
-    if not audit.shows_no_answer(equation, conservation.derivation(equation, trace)) {
-      fail Rejection.wrong
-    }
-
-    return false
-  }
+  Attempt { system, is_blocked } = seek_answer(equation)
+  if is_blocked { return false }
 
   answer = conservation.found_balance(system, equation.positions())
   if not audit.is_positive_balance(equation, answer) { fail Rejection.wrong }
   true
+}
+
+// The equation's system, as the search for an answer left it.
+type Attempt { system: System, is_blocked: Bool }
+
+// If the search is blocked, this checks that there's no answer. One that it finds isn't checked
+// yet.
+fn seek_answer(equation: Equation) -> Attempt {
+  claim if succeeds and result.is_blocked { meaning.has_no_answer(equation) }
+
+  var system = conservation.system_for(equation)
+  :blocked(_, trace) = system.seek_positive(equation.required())
+    else return Attempt { system, is_blocked: false }
+  if not audit.shows_no_answer(equation, conservation.derivation(equation, trace)) {
+    fail Rejection.wrong
+  }
+
+  Attempt { system, is_blocked: true }
 }
 
 pub spec fn is_true(verdict: Verdict, equation: Equation) -> Bool {
@@ -67,9 +79,10 @@ pub spec fn is_true(verdict: Verdict, equation: Equation) -> Bool {
       and are_different_examples(balances, equation)
       and with_electrons == meaning.can_add_electrons(equation)
       and if with_electrons { all_have_electrons(balances) }
-    :impossible(options) => meaning.has_no_answer(equation)
+    :impossible(options, half_label) => meaning.has_no_answer(equation)
       and (not options.is_empty() or meaning.is_hopeless(equation))
       and every repair in options { is_sound(repair, equation) }
+      and if half_label is some(label) { not meaning.has_no_answer(equation.labelled(label)) }
   }
 }
 
@@ -155,12 +168,8 @@ fn checked_examples(equation: Equation, system: System, electrons: Size?) -> Lis
   balances
 }
 
-fn checked_impossible(equation: Equation, system: System, blocker: Trace) -> Verdict {
-  claim if succeeds { is_true(result, equation) }
-
-  if not audit.shows_no_answer(equation, conservation.derivation(equation, blocker)) {
-    fail Rejection.wrong
-  }
+fn checked_impossible(equation: Equation, system: System) -> Verdict {
+  claim if succeeds and meaning.has_no_answer(equation) { is_true(result, equation) }
 
   var options = List<Repair>()
   for proposal in repairs.for_equation(equation) {
@@ -172,7 +181,16 @@ fn checked_impossible(equation: Equation, system: System, blocker: Trace) -> Ver
     fail Rejection.wrong
   }
 
-  :impossible(options)
+  :impossible(options, working_half_label(equation))
+}
+
+fn working_half_label(equation: Equation) -> Label? {
+  claim if succeeds and result is some(label) {
+    not meaning.has_no_answer(equation.labelled(label))
+  }
+
+  label = try labels.with_half(try equation.label)
+  if can_be_balanced(equation.labelled(label)) { label } else { none }
 }
 
 fn checked_repair(equation: Equation, proposal: Proposal) -> Repair {

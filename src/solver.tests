@@ -35,9 +35,14 @@ test "several independent balances are counted, with examples" {
 }
 
 test "no answer is given if a coefficient would be zero or negative" {
-  expect verdict("H2O -> H2O2") is :impossible(_)
-  expect verdict("H2 + O2 + N2 -> H2O") is :impossible(_)
-  expect verdict("C + O2 + H2 + H2O -> CO2") is :impossible(_)
+  expect verdict("H2O -> H2O2") is :impossible(_, _)
+  expect verdict("H2 + O2 + N2 -> H2O") is :impossible(_, _)
+  expect verdict("C + O2 + H2 + H2O -> CO2") is :impossible(_, _)
+}
+
+test "the verdict has the label for a half-reaction, if that would work" {
+  expect verdict("Fe^2+ -> Fe^3+ (basic)") is :impossible(_, some(:basic_half))
+  expect verdict(each("Fe^2+ -> Fe^3+", "Fe^2+ + Ar -> Fe^3+ (basic)")) is :impossible(_, none)
 }
 
 test "coefficients or totals beyond 64 bits are refused" {
@@ -55,7 +60,7 @@ fn completions(line: Str, label: Label) -> List<Text> {
   balances: List<Balance> = match solve(equations.parse(line).labelled(label)) {
     :single(balance) => [balance]
     :several(_, shown, _) => shown
-    :impossible(_) => []
+    :impossible(_, _) => []
   }
 
   balances.map(balance => layout.with_tally(balance).cut('\n').0)
@@ -171,7 +176,7 @@ fn gist(line: Str) -> Text {
   match (verdict(line) catch _ { return "refused" }) {
     :single(balance) => "{balance.coefficients}"
     :several(independent, _, with_electrons) => "{independent} independent, {with_electrons}"
-    :impossible(options) => "{options}"
+    :impossible(options, half_label) => "{options} {half_label?.text else ""}"
   }
 }
 

@@ -44,7 +44,7 @@ test "each different change is offered once, in the order that it was found" (se
   with_tool(() => {
     for number, entry in entries_for(sheet.map(terms => typed(terms))) {
       terms = sheet[number]
-      :impossible(repairs) = solver.solve(equations.parse(typed(terms))) else continue
+      :impossible(repairs, _) = solver.solve(equations.parse(typed(terms))) else continue
       found = repairs.map(repair => {
         drops = repair.dropped.map(at => (terms[at].formula, Text("drop out")))
         (drops + repair.switched.map(at => (terms[at].formula, switching(terms[at])))).sorted()
