@@ -1,0 +1,68 @@
+// Words the entry for an equation that can't be balanced, from what the solver found.
+import ./alternatives
+import ./equations { Equation, Quantity, Side, Substance }
+import ./labels { Label }
+import ./repairs { Repair }
+
+pub fn for_impossible(equation: Equation, options: [Repair], half_label: Label?) -> Text {
+  claim result.starts_with("Can't be balanced as written.\n")
+
+  var text = "Can't be balanced as written.\n"
+  offered = alternatives.without_repeats(equation, options)
+  for at, repair in offered {
+    if at > 0 { text.add("Or else ") }
+    text.add("{sentence(equation, repair)}.\n")
+  }
+
+  // The search finds every way to switch one substance, but not every way to switch several.
+  if offered.any(repair => repair.switched.size >= 2) { text.add("Other changes may work too.\n") }
+
+  if options.is_empty() {
+    text.add("Every substance would have to drop out, and switching sides wouldn't help.\n")
+  }
+
+  for quantity in equation.quantities() {
+    if one_sided_note(equation, quantity) is some(note) { text.add("{note}\n") }
+  }
+
+  if half_label is some(label) {
+    text.add("As a half-reaction it can be balanced: label it {label.text}.\n")
+  }
+
+  text
+}
+
+// An element that's on only one side usually means a typo or a forgotten substance, unless it's in
+// one that may be added.
+fn one_sided_note(equation: Equation, quantity: Quantity) -> Text? {
+  :atoms(symbol) = quantity else return none
+  holders = equation.substances.filter(substance => substance.amount(quantity) > 0)
+  side = (try holders.first()).side
+  if holders.any(holder => holder.side != side or holder.is_optional) { return none }
+  formulas = Set.of(holders.map(holder => holder.formula.text)).keys()
+  "{symbol} appears only on the {side} side, in {listed(formulas)}."
+}
+
+fn sentence(equation: Equation, repair: Repair) -> Text {
+  dropped = repair.dropped.map(at => equation.substances[at])
+  var changes = List<Text>()
+  if not dropped.is_empty() { changes.push("{names(dropped)} would have to drop out") }
+  for side in Side.all {
+    moved =
+      repair.switched.map(at => equation.substances[at]).filter(substance => substance.side == side)
+    if moved.is_empty() { continue }
+    changes.push("{names(moved)} would have to switch to the {side.opposite()} side")
+  }
+
+  changes.join(", and ")
+}
+
+fn names(substances: [Substance]) -> Text {
+  listed(substances.map(substance => substance.formula.text))
+}
+
+// Lists the formulas as in "A", "A and B" or "A, B and C".
+fn listed(take formulas: List<Text>) -> Text {
+  last = formulas.pop() else panic("there's a substance to name")
+  if formulas.is_empty() { last } else { "{formulas.join(", ")} and {last}" }
+}
