@@ -199,7 +199,7 @@ It isn't proved that the program finishes, or that it never crashes.
   examples, and that "too large" is said only when some number went beyond 64 bits.
 - Reading formulas. That's compared with a second reader, on generated formulas with hydrates,
   charges, states and long counts, and on mistyped ones. The symbols are compared with a list by
-  name. Labels such as `(II)` and `(S)` are added to generated formulas, and mustn't add atoms.
+  name. Annotations such as `(II)` and `(S)` are added to generated formulas, and mustn't add atoms.
   Generated ions have their caret moved one place late, and must be refused by the rule above.
 - That a + which could be a charge is refused, and so is a count of 1, and the reasons for those, for
   decimals and for slips in a charge. src/generated_slips.tests makes each slip in generated formulas.

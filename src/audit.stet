@@ -60,7 +60,7 @@ pub fn shows_only_answer(equation: Equation, amounts: [Int], ties: Ties) -> Bool
   true
 }
 
-// `basis` has a balance for each free substance, in order, and `answer` is any positive balance.
+// `basis` has a balance for each free substance, in order, and `answer` is any one answer.
 pub fn shows_several(
   equation: Equation,
   count: Int,
@@ -79,7 +79,7 @@ pub fn shows_several(
     return false
   }
 
-  if not is_positive_balance(equation, answer) { return false }
+  if not shows_answer(equation, answer) { return false }
   proof two_free_differ(equation, ties.is_free, mixture_of(answer, equation))
 
   true
@@ -116,7 +116,7 @@ pub fn shows_can_take_part(equation: Equation, at: Size, balances: [Blend], answ
   claim if result { meaning.can_take_part(equation, at) }
 
   change = balances.first_where(blend => blends.sign_in(blend, at) != 0) else return false
-  if not blends.all_balance(equation, [change]) or not is_positive_balance(equation, answer) {
+  if not blends.all_balance(equation, [change]) or not shows_answer(equation, answer) {
     return false
   }
 
@@ -149,7 +149,8 @@ pub fn shows_takes_no_part(equation: Equation, at: Size, ties: Ties) -> Bool {
   false
 }
 
-pub fn is_positive_balance(equation: Equation, blend: Blend) -> Bool {
+// The blend balances, and is positive for each typed substance. An addition may have any amount.
+pub fn shows_answer(equation: Equation, blend: Blend) -> Bool {
   claim if result { is_answer(equation, mixture_of(blend, equation).amounts) }
 
   for at, substance in equation.substances {

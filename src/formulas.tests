@@ -319,9 +319,10 @@ test "a formula is never guessed at, whichever characters are raised or lowered"
   }
 }
 
-// Chemists put labels in brackets too. A reader may skip one or refuse it, but mustn't count it.
-fn check_adds_no_atoms(bare: Str, labeled: Str) {
-  counted = atoms_if_accepted(labeled)
+// Chemists put annotations in brackets too. A reader may skip one or refuse it, but mustn't count
+// it.
+fn check_adds_no_atoms(bare: Str, annotated: Str) {
+  counted = atoms_if_accepted(annotated)
   expect counted is none or counted == atoms_if_accepted(bare)
 }
 
@@ -341,8 +342,8 @@ test "an oxidation state is never counted as atoms, wherever it stands" (
     .filter(at => at == typed.size or typed[at].bytes[0] is 'A'..='Z' | '(' | '[' | '*' | '^')
   at = places[Int(position) % places.size]
   for numeral in "0 I II III IV V VI VII VIII IX -I +II II,III".words() {
-    for label in ["({numeral})", "[{numeral}]", "({numeral.lower_ascii()})"] {
-      check_adds_no_atoms(draft.typed(), "{typed[..at].join("")}{label}{typed[at..].join("")}")
+    for annotation in ["({numeral})", "[{numeral}]", "({numeral.lower_ascii()})"] {
+      check_adds_no_atoms(draft.typed(), "{typed[..at].join("")}{annotation}{typed[at..].join("")}")
     }
   }
 }

@@ -35,8 +35,8 @@ pub fn Key.add(edit self, line: Str, line_number: Int) {
   @equation_count += 1
   if not entry.is_answered { @unanswered_count += 1 }
 
-  label = "{@equation_count}. "
-  @text.add("{label}{question(line)}\n{indented(entry.text, label.size)}")
+  number = "{@equation_count}. "
+  @text.add("{number}{question(line)}\n{indented(entry.text, number.size)}")
 }
 
 fn question(line: Str) -> Text { printf.replace_control_chars(line.trim()) }

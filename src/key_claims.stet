@@ -3,9 +3,9 @@ part of key
 
 // The earlier entries are as they were, and this one follows them with the next number.
 spec fn is_extended(before: Key, after: Key, asked: [u8], entry: Entry) -> Bool {
-  label = signed_decimal(before.equation_count + 1) + ". "
+  number = signed_decimal(before.equation_count + 1) + ". "
   gap: [u8] = if before.equation_count > 0 { "\n" } else { "" }
-  after.text == before.text + gap + label + asked + "\n" + with_margin(entry.text, label.size)
+  after.text == before.text + gap + number + asked + "\n" + with_margin(entry.text, number.size)
     and after.equation_count == before.equation_count + 1
     and after.unanswered_count == before.unanswered_count + if entry.is_answered { 0 } else { 1 }
 }

@@ -45,7 +45,7 @@ pub fn can_be_balanced(equation: Equation) -> Bool {
   if is_blocked { return false }
 
   answer = conservation.found_balance(system, equation.positions())
-  if not audit.is_positive_balance(equation, answer) { fail Rejection.wrong }
+  if not audit.shows_answer(equation, answer) { fail Rejection.wrong }
   true
 }
 

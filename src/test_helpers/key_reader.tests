@@ -11,10 +11,10 @@ pub fn entries_for(lines: [Text]) -> List<Text> {
     .map(entry => "{entry}")
   expect entries.size == lines.size
   List.filled_by(lines.size, at => {
-    label = "{at + 1}. "
+    number = "{at + 1}. "
     printed = entries[at].lines()
-    expect printed[0] == "{label}{lines[at]}"
-    printed[1..].map(line => "{line[label.size..]}\n").join("")
+    expect printed[0] == "{number}{lines[at]}"
+    printed[1..].map(line => "{line[number.size..]}\n").join("")
   })
 }
 

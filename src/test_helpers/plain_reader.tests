@@ -31,7 +31,7 @@ pub fn counts_in(formula: Str) -> Counts? {
 // Whether a formula that's well formed has to be refused, since it could mean two things.
 pub fn is_ambiguous(formula: Str) -> Bool {
   (body, charge) = cut_charge(without_state(formula))
-  could_hold_label(body) or (charge is some("+" | "-") and could_end_in_charge(body))
+  could_hold_annotation(body) or (charge is some("+" | "-") and could_end_in_charge(body))
 }
 
 fn could_end_in_charge(body: Str) -> Bool {
@@ -40,7 +40,7 @@ fn could_end_in_charge(body: Str) -> Bool {
   count.bytes.last() is some('2'..='9') and (count.size >= 2 or start_of_last_unit(before) == 0)
 }
 
-fn could_hold_label(body: Str) -> Bool {
+fn could_hold_annotation(body: Str) -> Bool {
   rounded = body.replace("[", "(").replace("]", ")")
   "I II III IV V VI VII VIII".words().any(numeral => rounded.contains("({numeral})"))
     or body.replace("·", "*").split('*').any(part => part.ends_with("(S)"))
