@@ -33,12 +33,12 @@ pub fn for_impossible(equation: Equation, options: [Repair], half_label: Label?)
 }
 
 // An element that's on only one side usually means a typo or a forgotten substance, unless it's in
-// one that may be added.
+// an addition.
 fn one_sided_note(equation: Equation, quantity: Quantity) -> Text? {
   :atoms(symbol) = quantity else return none
   holders = equation.substances.filter(substance => substance.amount(quantity) > 0)
   side = (try holders.first()).side
-  if holders.any(holder => holder.side != side or holder.is_optional) { return none }
+  if holders.any(holder => holder.side != side or holder.is_addition) { return none }
   formulas = Set.of(holders.map(holder => holder.formula.text)).keys()
   "{symbol} appears only on the {side} side, in {listed(formulas)}."
 }

@@ -13,14 +13,14 @@ import ./meaning {
 }
 
 // Positive coefficients can't obey a law whose factors are positive or 0, unless they're all 0. An
-// optional substance could make up the difference, so it mustn't come into the law.
+// addition could make up the difference, so it mustn't come into the law.
 pub fn shows_no_answer(equation: Equation, derivation: Derivation) -> Bool {
   claim if result { meaning.has_no_answer(equation) }
 
   factors = laws.derive(equation, derivation)
   for at, factor in factors {
     if factor.is_zero() { continue }
-    if factor.sign() < 0 or equation.substances[at].is_optional { return false }
+    if factor.sign() < 0 or equation.substances[at].is_addition { return false }
   }
 
   prove every mixture: Mixture {
@@ -154,7 +154,7 @@ pub fn shows_answer(equation: Equation, blend: Blend) -> Bool {
   claim if result { is_answer(equation, mixture_of(blend, equation).amounts) }
 
   for at, substance in equation.substances {
-    if blends.sign_in(blend, at) <= 0 and not substance.is_optional { return false }
+    if blends.sign_in(blend, at) <= 0 and not substance.is_addition { return false }
   }
 
   blends.all_balance(equation, [blend])
@@ -171,7 +171,7 @@ fn ties_the_rest(equation: Equation, ties: Ties) -> Bool {
 
   if ties.is_free.size != equation.substances.size { return false }
   for at, substance in equation.substances {
-    if ties.is_free[at] and substance.is_optional { return false }
+    if ties.is_free[at] and substance.is_addition { return false }
   }
 
   var is_tied = copy ties.is_free

@@ -59,14 +59,14 @@ test "an equation is hopeless only if no substance is free" {
   expect not shows_hopeless(equations.parse("H2 -> H"), ties([false, each(true, false)], ["H:1"]))
 }
 
-test "a law doesn't rule out an answer if an optional substance comes into it" {
+test "a law doesn't rule out an answer if an addition comes into it" {
   iron = equations.parse("Fe^3+ -> Fe^2+")
   expect shows_no_answer(iron, weights("charge:1 Fe:-2"))
   expect shows_no_answer(iron.labelled(:basic), weights("charge:1 Fe:-2 O:2 H:-1"))
   expect not shows_no_answer(iron.labelled(each(:acidic, :half)), weights("charge:1 Fe:-2"))
 }
 
-test "an optional substance has to be tied too" {
+test "an addition has to be tied too" {
   iron = equations.parse("Fe^2+ -> Fe^3+").labelled(:half)
   expect shows_only_answer(iron, [1, 1, -1], ties([false, true, false], ["Fe:1", "charge:1"]))
   expect not shows_only_answer(iron, [1, 1, -1], ties([false, true, false], ["Fe:1"]))

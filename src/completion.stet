@@ -1,12 +1,12 @@
 // Turns an amount of each substance into the equation that a student would write, with each
-// optional substance on one side or left out.
+// addition on one side or left out.
 part completion_proofs
 
 import ./blends { true_surplus }
 import ./equations { Equation, Quantity, Side, Substance }
 import ./laws { surplus_of }
 import ./meaning {
-  adds_only_optional, amount_on, coefficients_on, divides_all, is_answer, is_balanced,
+  adds_only_allowed, amount_on, coefficients_on, divides_all, is_answer, is_balanced,
   is_in_lowest_terms, is_written_as, substances_on, times_listed, times_typed, true_total,
 }
 import ./recount { Balance, Rejection }
@@ -15,7 +15,7 @@ import ./recount { Balance, Rejection }
 pub spec fn is_completion(balance: Balance, equation: Equation, amounts: [Int]) -> Bool {
   is_answer(equation, amounts)
     and is_written_as(equation, amounts, balance.equation.substances, balance.coefficients)
-    and adds_only_optional(equation, balance.equation.substances)
+    and adds_only_allowed(equation, balance.equation.substances)
 }
 
 // The completed equation is recounted like any other, so its tally is in its own order.
@@ -26,7 +26,7 @@ pub fn checked(equation: Equation, amounts: [Int]) -> Balance {
 
   if amounts.size != equation.substances.size { fail Rejection.wrong }
   for at, substance in equation.substances {
-    if amounts[at] <= 0 and not substance.is_optional { fail Rejection.wrong }
+    if amounts[at] <= 0 and not substance.is_addition { fail Rejection.wrong }
   }
 
   var completed = Terms {}
@@ -34,7 +34,7 @@ pub fn checked(equation: Equation, amounts: [Int]) -> Balance {
   completed.add_side(equation.substances, amounts, :right)
   balance = Balance.checked(Equation { substances: completed.substances }, completed.coefficients)
   proof written_balances_alike(equation, amounts, balance.equation, balance.coefficients)
-  proof written_adds_only_optional(
+  proof written_adds_only_allowed(
     equation, amounts, balance.equation.substances, balance.coefficients,
   )
   prove every factor: Int {

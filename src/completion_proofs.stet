@@ -102,14 +102,14 @@ proof fn factor_carries_over(substances: [Substance], amounts: [Int], side: Side
   }
 }
 
-proof fn written_adds_only_optional(
+proof fn written_adds_only_allowed(
   equation: Equation,
   amounts: [Int],
   completed: [Substance],
   coefficients: [Int],
 ) {
   require is_answer(equation, amounts), is_written_as(equation, amounts, completed, coefficients)
-  claim adds_only_optional(equation, completed)
+  claim adds_only_allowed(equation, completed)
 
   prove every formula: Text {
     times_listed(completed, formula) <= times_listed(equation.substances, formula)
@@ -123,7 +123,7 @@ proof fn written_adds_only_optional(
 
 proof fn sides_keep_formula(substances: [Substance], amounts: [Int], formula: Text) {
   require substances.size <= amounts.size
-  require every at, substance in substances { substance.is_optional or amounts[at] > 0 }
+  require every at, substance in substances { substance.is_addition or amounts[at] > 0 }
   claim times_listed(substances_on(substances, amounts, :left), formula)
       + times_listed(substances_on(substances, amounts, :right), formula)
     <= times_listed(substances, formula)

@@ -9,14 +9,14 @@ import ./laws { Derivation, Weight }
 // Returns a system with a column for each substance, whose solutions are the coefficients that
 // conserve atoms and charge. A negative one stands for a substance on the other side.
 //
-// An optional substance's column is never free, so its amount follows from the typed ones'.
+// An addition's column is never free, so its amount follows from the typed ones'.
 pub fn system_for(equation: Equation) -> System {
   matrix = equation.quantities().map(quantity => equation.substances.map(substance => {
     amount = substance.amount(quantity)
     if substance.side is :left { amount } else { -amount }
   }))
 
-  System.reduce(matrix, equation.substances.size, preferred: equation.optional_positions())
+  System.reduce(matrix, equation.substances.size, preferred: equation.addition_positions())
 }
 
 // Says which quantities a row of the equation's system was made from.

@@ -10,19 +10,19 @@ pub fn Side.opposite(self) -> Side {
   if self is :left { :right } else { :left }
 }
 
-// An optional substance wasn't typed, but may be added. It's listed on the left, and its amount
+// An addition wasn't typed, but the label lets it be added. It's listed on the left, and its amount
 // says where it goes: a negative one puts it on the right, and 0 leaves it out.
-pub data Substance { side: Side, formula: Formula, is_optional: Bool = false }
+pub data Substance { side: Side, formula: Formula, is_addition: Bool = false }
 
-// The substances are in the order that they were written, and then come the optional ones.
+// The substances are in the order that they were written, and then come the additions.
 pub data Equation { substances: List<Substance>, label: Label? = none }
 
 // Returns what was typed, with this label in place of any other.
 pub fn Equation.labelled(self, label: Label) -> Equation {
-  typed = @substances.filter(substance => not substance.is_optional)
-  optional = label.addable(typed.map(substance => substance.formula))
-    .map(formula => Substance { side: :left, formula, is_optional: true })
-  Equation { substances: typed + optional, label }
+  typed = @substances.filter(substance => not substance.is_addition)
+  additions = label.additions_for(typed.map(substance => substance.formula))
+    .map(formula => Substance { side: :left, formula, is_addition: true })
+  Equation { substances: typed + additions, label }
 }
 
 // Something that a reaction conserves: the atoms of one element, or electric charge.
@@ -130,13 +130,13 @@ pub fn Substance.amount(self, quantity: Quantity) -> Int {
 
 pub fn Equation.positions(self) -> List<Size> { List.filled_by(@substances.size, at => Size(at)) }
 
-pub fn Equation.optional_positions(self) -> List<Size> {
-  @positions().filter(at => @substances[at].is_optional)
+pub fn Equation.addition_positions(self) -> List<Size> {
+  @positions().filter(at => @substances[at].is_addition)
 }
 
-// Says for each substance whether it needs a positive amount.
-pub fn Equation.required(self) -> List<Bool> {
-  @substances.map(substance => not substance.is_optional)
+// Says for each substance whether it needs a positive amount, which only an addition doesn't.
+pub fn Equation.must_be_positive(self) -> List<Bool> {
+  @substances.map(substance => not substance.is_addition)
 }
 
 pub spec fn Equation.involves(self, quantity: Quantity) -> Bool {

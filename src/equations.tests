@@ -66,7 +66,7 @@ test "the quantities are the elements as they first appear, and then the charge"
 
 test "a label's substances follow the typed ones, and replace another label's" {
   equation = parse("HOH -> O2").labelled(:basic).labelled(:acidic_half)
-  expect equation.substances.map(substance => "{substance.formula.text} {substance.is_optional}")
+  expect equation.substances.map(substance => "{substance.formula.text} {substance.is_addition}")
     == ["HOH false", "O2 false", "H^+ true", "e^- true"]
 }
 

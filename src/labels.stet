@@ -36,8 +36,8 @@ pub fn split(line: Str) -> (Str, Label?) {
   (line, none)
 }
 
-// Returns what may be added to an equation that has these formulas, in the order that it's printed.
-pub fn Label.addable(self, typed: [Formula]) -> List<Formula> {
+// Returns the additions for an equation that has these formulas, in the order that they're printed.
+pub fn Label.additions_for(self, typed: [Formula]) -> List<Formula> {
   has_states = typed.any(formula => formula.has_state())
   is_formatted = typed.any(formula => formula.is_formatted())
   @additions.filter(addition => not addition.is_among(typed)).map(addition => {

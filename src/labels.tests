@@ -1,5 +1,5 @@
 fn added(label: Label, typed: [Str]) -> Text {
-  label.addable(typed.map(text => read(text))).map(formula => formula.text).join(" ")
+  label.additions_for(typed.map(text => read(text))).map(formula => formula.text).join(" ")
 }
 
 test "each label allows its own substances, in order" {

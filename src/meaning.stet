@@ -54,11 +54,11 @@ pub spec fn divides_all(factor: Int, numbers: [Int]) -> Bool {
 }
 
 pub spec fn is_typed(equation: Equation, at: Int) -> Bool {
-  equation.substances.get(at) is some(substance) and not substance.is_optional
+  equation.substances.get(at) is some(substance) and not substance.is_addition
 }
 
 // Whether a student who wrote these coefficients would be right, if not in lowest terms. An
-// optional substance may be on either side, or left out.
+// addition may be on either side, or left out.
 pub spec fn is_answer(equation: Equation, coefficients: [Int]) -> Bool {
   is_balanced(equation, coefficients)
     and every at, coefficient in coefficients { coefficient > 0 or not is_typed(equation, at) }
@@ -105,8 +105,8 @@ pub spec fn amount_on(side: Side, substance: Substance, amount: Int) -> Int {
 }
 
 // Every typed substance is where it was typed, and no formula comes more often than it was typed or
-// offered. So anything else is optional, and is on one side at most.
-pub spec fn adds_only_optional(equation: Equation, completed: [Substance]) -> Bool {
+// allowed. So anything else is an addition, and is on one side at most.
+pub spec fn adds_only_allowed(equation: Equation, completed: [Substance]) -> Bool {
   every formula: Text {
     times_listed(completed, formula) <= times_listed(equation.substances, formula)
       and every side: Side {
@@ -121,7 +121,7 @@ pub spec fn times_listed(substances: [Substance], formula: Text) -> Int {
 
 pub spec fn times_typed(substances: [Substance], formula: Text, side: Side) -> Int {
   substances.count(
-    each => each.formula.text == formula and each.side == side and not each.is_optional
+    each => each.formula.text == formula and each.side == side and not each.is_addition
   )
 }
 
@@ -143,7 +143,7 @@ pub spec fn is_electron(substance: Substance) -> Bool {
 // Electrons may be added, and some answer has them.
 pub spec fn can_add_electrons(equation: Equation) -> Bool {
   any at, substance in equation.substances {
-    substance.is_optional and is_electron(substance) and can_take_part(equation, at)
+    substance.is_addition and is_electron(substance) and can_take_part(equation, at)
   }
 }
 

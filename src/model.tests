@@ -196,7 +196,7 @@ fn ion(hydrogen: Subscript, oxygen: Subscript, charge: Charge) -> Species {
   Species { carbon: 0, hydrogen, oxygen, charge }
 }
 
-fn addable(ending: Ending, typed: [Species]) -> List<Column> {
+fn additions_for(ending: Ending, typed: [Species]) -> List<Column> {
   var allowed = List<Species>()
   if ending.text.contains("acidic") and not typed.has(ion(3, 1, 1)) { allowed.push(ion(1, 0, 1)) }
   if ending.text.contains("basic") { allowed.push(ion(1, 1, -1)) }
@@ -236,7 +236,7 @@ fn typed_coefficients(balance: Balance, left_count: Int, right_count: Int) -> Li
 
 fn check_completed(left: [Species], right: [Species], ending: Ending) -> Text {
   typed_columns = left.map(each => each.column()) + right.map(each => negated(each.column()))
-  additions = addable(ending, left + right)
+  additions = additions_for(ending, left + right)
   columns = leftovers(typed_columns, additions)
 
   equation = equations.parse("{skeleton(left, right)} {ending.text}")

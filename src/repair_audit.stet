@@ -21,7 +21,7 @@ pub fn shows_change_works(
 ) -> Bool {
   claim if result { meaning.change_works(equation, dropped, switched) }
 
-  if (dropped + switched).any(at => equation.substances.get(at)?.is_optional != false) {
+  if (dropped + switched).any(at => equation.substances.get(at)?.is_addition != false) {
     return false
   }
 
@@ -29,7 +29,7 @@ pub fn shows_change_works(
 
   var is_anything_left = false
   for at, substance in equation.substances {
-    if substance.is_optional { continue }
+    if substance.is_addition { continue }
     sign = blends.sign_in(balance, at)
     follows = if dropped.has(at) {
       sign == 0
@@ -146,7 +146,7 @@ fn is_one_signed(
 
   for at, factor in factors {
     if is_unusable[at] or factor.is_zero() { continue }
-    if factor.sign() < 0 or switched.has(at) or equation.substances[at].is_optional { return false }
+    if factor.sign() < 0 or switched.has(at) or equation.substances[at].is_addition { return false }
   }
 
   true

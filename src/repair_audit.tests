@@ -39,7 +39,7 @@ test "a substance is switched only if it can't stay, wherever the other switched
   expect not is_needed(line, [], [2, 3], ["H:1", "H:1"])
 }
 
-test "a change may use an optional substance on either side, but never names one" {
+test "a change may use an addition on either side, but never names one" {
   zinc = equations.parse("Zn + Ar -> Zn^2+").labelled(:acidic_half)
   expect shows_change_works(zinc, [1], [], blend("1 _ 1 _ _ -2"))
   expect shows_change_works(zinc, [1], [0, 2], blend("-1 _ -1 _ _ 2"))
@@ -47,7 +47,7 @@ test "a change may use an optional substance on either side, but never names one
   expect not shows_change_works(zinc, [1, 4], [], blend("1 _ 1 _ _ -2"))
 }
 
-test "a substance isn't ruled out if an optional one could make up for it" {
+test "a substance isn't ruled out if an addition could make up for it" {
   peroxide = equations.parse("H2O2 + O3 -> O2")
   grounds = Grounds { balance: Map(), for_dropping: [weights("H:1")] }
   expect shows_change_needed(peroxide, [0], [], grounds)

@@ -1,4 +1,4 @@
-// Works out which typed substances stop an equation from balancing. Throughout, an optional one may
+// Works out which typed substances stop an equation from balancing. Throughout, an addition may
 // be on either side or left out.
 import ./conservation
 import ./elimination { System }
@@ -23,13 +23,14 @@ pub fn for_equation(equation: Equation) -> List<Proposal> {
 fn by_dropping(equation: Equation) -> Proposal? {
   everything = equation.positions()
   var kept = copy everything, for_dropping = List<Derivation>()
-  while kept.any(at => not equation.substances[at].is_optional) {
+  while kept.any(at => not equation.substances[at].is_addition) {
     remainder = Equation { substances: kept.map(at => equation.substances[at]) }
     var system = conservation.system_for(remainder)
-    :blocked(columns, trace) = system.seek_positive(remainder.required()) else return Proposal {
-      repair: Repair { dropped: everything.filter(at => not kept.has(at)) },
-      grounds: Grounds { balance: conservation.found_balance(system, kept), for_dropping },
-    }
+    :blocked(columns, trace) = system.seek_positive(remainder.must_be_positive())
+      else return Proposal {
+        repair: Repair { dropped: everything.filter(at => not kept.has(at)) },
+        grounds: Grounds { balance: conservation.found_balance(system, kept), for_dropping },
+      }
 
     // Positive multiples of these add up to 0, so unless one is negative, they're all 0.
     blocked = columns.map(column => kept[column])
@@ -48,7 +49,7 @@ fn by_dropping(equation: Equation) -> Proposal? {
 fn by_switching(equation: Equation) -> List<Proposal> {
   var traced = conservation.system_for(equation)
   var system = traced.without_traces()
-  typed = equation.positions().filter(at => not equation.substances[at].is_optional)
+  typed = equation.positions().filter(at => not equation.substances[at].is_addition)
   dropped = typed.filter(at => system.is_always_zero(at))
   movable = typed.filter(at => not dropped.has(at))
 
@@ -81,7 +82,7 @@ fn forced_switches(edit system: System, order: [Size], substance_count: Size) ->
 
 // Repeats the searches that decided a repair, this time with traces.
 fn grounds_for_switching(equation: Equation, edit system: System, repair: Repair) -> Grounds {
-  var stays = equation.required()
+  var stays = equation.must_be_positive()
   for at in repair.dropped + repair.switched { stays[at] = false }
 
   for_dropping = repair.dropped.map(at => law_against(equation, edit system, stays, at))

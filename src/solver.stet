@@ -58,7 +58,7 @@ fn seek_answer(equation: Equation) -> Attempt {
   claim if succeeds and result.is_blocked { meaning.has_no_answer(equation) }
 
   var system = conservation.system_for(equation)
-  :blocked(_, trace) = system.seek_positive(equation.required())
+  :blocked(_, trace) = system.seek_positive(equation.must_be_positive())
     else return Attempt { system, is_blocked: false }
   if not audit.shows_no_answer(equation, conservation.derivation(equation, trace)) {
     fail Rejection.wrong
@@ -136,7 +136,7 @@ fn checked_electrons(equation: Equation, ties: Ties, basis: [Blend], answer: Ble
   claim if succeeds { (result is not none) == meaning.can_add_electrons(equation) }
 
   for at, substance in equation.substances {
-    if not substance.is_optional or not substance.formula.is_electron() { continue }
+    if not substance.is_addition or not substance.formula.is_electron() { continue }
     if audit.shows_can_take_part(equation, at, basis, answer) { return at }
     if not audit.shows_takes_no_part(equation, at, ties) { fail Rejection.wrong }
   }
@@ -148,7 +148,7 @@ fn checked_examples(equation: Equation, system: System, electrons: Size?) -> Lis
   claim if succeeds { are_different_examples(result, equation) }
   claim if succeeds and electrons is not none { all_have_electrons(result) }
 
-  signs = Signs { must_be_positive: equation.required(), nonzero_column: electrons }
+  signs = Signs { must_be_positive: equation.must_be_positive(), nonzero_column: electrons }
   var balances = List<Balance>()
   for amounts in examples.small_solutions(system, signs) {
     balance = completion.checked(equation, amounts) catch :too_large { continue }

@@ -74,7 +74,7 @@ test "a skeleton is completed with what its label allows" {
   expect completions("H2 + O2 -> H2O", :acidic) == ["2 H2 + O2 -> 2 H2O"]
 }
 
-test "each substance that may be added counts once among the independent balances" {
+test "each addition counts once among the independent balances" {
   expect solve(equations.parse("MnO4^- + H2O2 -> Mn^2+ + O2").labelled(:acidic))
     is :several(2, _, _)
   expect solve(equations.parse("Cu + Ag^+ -> Cu^2+ + Ag").labelled(:half)) is :several(2, _, _)

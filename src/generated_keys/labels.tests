@@ -7,7 +7,7 @@ import ../test_helpers/terms { Term, counts, typed }
 import ../test_helpers/tool { with_tool }
 
 // What the label lets a student add, as README.md has it.
-fn addable(terms: [Term], label: Str) -> List<Text> {
+fn additions_for(terms: [Term], label: Str) -> List<Text> {
   var allowed = List<Text>()
   if label.contains("acidic") { allowed.append(["H^+(aq)", "H2O(l)"]) }
   if label.contains("basic") { allowed.append(["OH^-(aq)", "H2O(l)"]) }
@@ -24,7 +24,7 @@ fn addable(terms: [Term], label: Str) -> List<Text> {
 // Returns the ones that can be balanced, with their entries.
 fn right_completions(terms: [Term], label: Str) -> List<(List<Term>, Text)> {
   var tries: List<List<Term>> = [copy terms]
-  for formula in addable(terms, label) {
+  for formula in additions_for(terms, label) {
     tries = tries.flat_map(so_far => [
       so_far,
       so_far + [Term { formula, is_left: true }],
@@ -64,7 +64,7 @@ fn check_completed(terms: [Term], label: Str) {
     return
   }
 
-  additions = addable(terms, label).map(formula => Term { formula, is_left: true })
+  additions = additions_for(terms, label).map(formula => Term { formula, is_left: true })
   count = independent_balances(terms + additions)
   expect entry.starts_with("No single answer: there are {count} independent balances.\n")
   needs_electrons = has_electrons(additions) and right.any(((each, _)) => has_electrons(each))
