@@ -120,7 +120,7 @@ End an equation with a space and one of these labels, and the program adds what'
 |-|-|
 | Balanced | This is the only answer, apart from its multiples. |
 | No single answer | There are several independent balances, as for `C + O2 -> CO + CO2`. It says how many, and shows three examples, unless they're too large to check. A student may correctly give another. |
-| Can't be balanced as written | It names the substances that would have to drop out or switch sides, as H2O would in `NaOH + HCl + H2O -> NaCl`. It may list alternatives, and doesn't repeat any. If one of them switches two or more substances, it adds "Other changes may work too", and the list may depend on the order that you typed them in. |
+| Can't be balanced as written | It names the substances that would have to drop out or switch sides, as H2O would in `NaOH + HCl + H2O -> NaCl`. It may list several changes, and doesn't repeat any. If one of them switches two or more substances, it adds "Other changes may work too", and the list may depend on the order that you typed them in. |
 | Refused | A coefficient or a total is too large to check: beyond 9,223,372,036,854,775,807. Or, if it says so, the program caught a fault of its own. |
 | Not understood | It gives the line, the column and the reason. |
 
@@ -134,7 +134,7 @@ Go's math/big does the arithmetic on fractions (src/fractions.go), in a sandbox.
 It reads the formulas, chooses each step of the elimination, and looks for a solution in which every
 coefficient is positive. What a label may add is solved for with the rest, but may be negative,
 which puts it on the right, or 0. The result isn't trusted. src/recount.stet counts every atom
-again, from the formulas, and src/audit.stet and src/repair_audit.stet check the solver's evidence
+again, from the formulas, and src/audit.stet and src/change_audit.stet check the solver's evidence
 for its verdict. Those three make no calls to Go.
 
 Ten thousand ordinary equations take about three seconds. "No single answer" is much slower, because
@@ -182,7 +182,7 @@ include the additions, and "Can't be balanced" means that no way of adding them 
   they say what was found.
 - Each entry gets the next number, and leaves the earlier ones alone. What's written out is that key.
 
-**Proved of the changes that are picked for the key** (src/alternatives.stet): each is one that was
+**Proved of the changes that are picked for the key** (src/repeats.stet): each is one that was
 found, none is picked twice, and one is left out only if it repeats another. Two changes are the same
 if they do the same things to the same formulas, as many times each. Their order is only tested.
 

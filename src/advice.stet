@@ -1,23 +1,23 @@
 // Words the entry for an equation that can't be balanced, from what the solver found.
-import ./alternatives
+import ./changes { Change }
 import ./equations { Equation, Quantity, Side, Substance }
 import ./labels { Label }
-import ./repairs { Repair }
+import ./repeats
 
-pub fn for_impossible(equation: Equation, options: [Repair], half_label: Label?) -> Text {
+pub fn for_impossible(equation: Equation, changes: [Change], half_label: Label?) -> Text {
   claim result.starts_with("Can't be balanced as written.\n")
 
   var text = "Can't be balanced as written.\n"
-  offered = alternatives.without_repeats(equation, options)
-  for at, repair in offered {
+  offered = repeats.without_repeats(equation, changes)
+  for at, change in offered {
     if at > 0 { text.add("Or else ") }
-    text.add("{sentence(equation, repair)}.\n")
+    text.add("{sentence(equation, change)}.\n")
   }
 
   // The search finds every way to switch one substance, but not every way to switch several.
-  if offered.any(repair => repair.switched.size >= 2) { text.add("Other changes may work too.\n") }
+  if offered.any(change => change.switched.size >= 2) { text.add("Other changes may work too.\n") }
 
-  if options.is_empty() {
+  if changes.is_empty() {
     text.add("Every substance would have to drop out, and switching sides wouldn't help.\n")
   }
 
@@ -43,18 +43,18 @@ fn one_sided_note(equation: Equation, quantity: Quantity) -> Text? {
   "{symbol} appears only on the {side} side, in {listed(formulas)}."
 }
 
-fn sentence(equation: Equation, repair: Repair) -> Text {
-  dropped = repair.dropped.map(at => equation.substances[at])
-  var changes = List<Text>()
-  if not dropped.is_empty() { changes.push("{names(dropped)} would have to drop out") }
+fn sentence(equation: Equation, change: Change) -> Text {
+  dropped = change.dropped.map(at => equation.substances[at])
+  var clauses = List<Text>()
+  if not dropped.is_empty() { clauses.push("{names(dropped)} would have to drop out") }
   for side in Side.all {
     moved =
-      repair.switched.map(at => equation.substances[at]).filter(substance => substance.side == side)
+      change.switched.map(at => equation.substances[at]).filter(substance => substance.side == side)
     if moved.is_empty() { continue }
-    changes.push("{names(moved)} would have to switch to the {side.opposite()} side")
+    clauses.push("{names(moved)} would have to switch to the {side.opposite()} side")
   }
 
-  changes.join(", and ")
+  clauses.join(", and ")
 }
 
 fn names(substances: [Substance]) -> Text {

@@ -115,15 +115,15 @@ pub fn shows_can_take_part(equation: Equation, at: Size, balances: [Blend], answ
   require at < equation.substances.size
   claim if result { meaning.can_take_part(equation, at) }
 
-  change = balances.first_where(blend => blends.sign_in(blend, at) != 0) else return false
-  if not blends.all_balance(equation, [change]) or not shows_answer(equation, answer) {
+  shift = balances.first_where(blend => blends.sign_in(blend, at) != 0) else return false
+  if not blends.all_balance(equation, [shift]) or not shows_answer(equation, answer) {
     return false
   }
 
-  proof changed_answer_uses(
+  proof shifted_answer_uses(
     equation,
     mixture_of(answer, equation),
-    mixture_of(change, equation).amounts,
+    mixture_of(shift, equation).amounts,
     at,
   )
   true

@@ -113,42 +113,42 @@ proof fn two_free_differ(equation: Equation, is_free: [Bool], answer: Mixture) {
 
   spec first = is_free.find_where(each => each) else 0
   spec second = is_free.find_last_where(each => each) else 0
-  prove every change: Mixture {
-    if is_balanced(equation, change.amounts) and uses_alone(change.amounts, is_free, first) {
+  prove every shift: Mixture {
+    if is_balanced(equation, shift.amounts) and uses_alone(shift.amounts, is_free, first) {
       meaning.has_different_answers(equation)
     }
   } by {
-    changed_answer_differs(equation, answer, change.amounts, first, second)
+    shifted_answer_differs(equation, answer, shift.amounts, first, second)
   }
 }
 
-proof fn changed_answer_differs(
+proof fn shifted_answer_differs(
   equation: Equation,
   answer: Mixture,
-  change: [Int],
+  shift: [Int],
   used: Int,
   unused: Int,
 ) {
-  require is_answer(equation, answer.amounts), is_balanced(equation, change)
-  require 0 <= used < change.size, 0 <= unused < change.size, change[used] != 0, change[unused] == 0
+  require is_answer(equation, answer.amounts), is_balanced(equation, shift)
+  require 0 <= used < shift.size, 0 <= unused < shift.size, shift[used] != 0, shift[unused] == 0
   require is_typed(equation, unused)
   claim meaning.has_different_answers(equation)
 
-  spec times = outweighing(change)
-  spec other = Mixture { amounts: combined(times, answer.amounts, 1, change) }
-  balances_combine(equation, times, answer.amounts, 1, change)
+  spec times = outweighing(shift)
+  spec other = Mixture { amounts: combined(times, answer.amounts, 1, shift) }
+  balances_combine(equation, times, answer.amounts, 1, shift)
 
   prove answer.amounts[used] * other.amounts[unused] != answer.amounts[unused] * other.amounts[used]
 }
 
-// If the answer doesn't use the substance, then a multiple of it plus the change does.
-proof fn changed_answer_uses(equation: Equation, answer: Mixture, change: [Int], used: Int) {
-  require is_answer(equation, answer.amounts), is_balanced(equation, change)
-  require 0 <= used < change.size, change[used] != 0
+// If the answer doesn't use the substance, then a multiple of it plus the shift does.
+proof fn shifted_answer_uses(equation: Equation, answer: Mixture, shift: [Int], used: Int) {
+  require is_answer(equation, answer.amounts), is_balanced(equation, shift)
+  require 0 <= used < shift.size, shift[used] != 0
   claim meaning.can_take_part(equation, used)
 
-  spec times = outweighing(change)
-  balances_combine(equation, times, answer.amounts, 1, change)
+  spec times = outweighing(shift)
+  balances_combine(equation, times, answer.amounts, 1, shift)
 }
 
 spec fn outweighing(amounts: [Int]) -> Int {

@@ -69,7 +69,7 @@ fn explanation(equation: Equation, verdict: Verdict) -> Text {
     :single(balance) => "Balanced: {with_tally(balance)}"
     :several(independent, examples, with_electrons) =>
       several_answers(independent, examples, with_electrons)
-    :impossible(options, half_label) => advice.for_impossible(equation, options, half_label)
+    :impossible(changes, half_label) => advice.for_impossible(equation, changes, half_label)
   }
 }
 

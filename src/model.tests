@@ -1,8 +1,8 @@
 // Compares the solver with a slow model on generated equations. The model uses whole numbers and a
 // different method, and calls none of the program's code.
+import ./changes { Change }
 import ./equations
 import ./recount { Balance }
-import ./repairs { Repair }
 import ./solver
 
 type Subscript = Int where 0 <= it <= 3
@@ -81,39 +81,39 @@ fn rank(vectors: [List<Int>]) -> Int {
   1 + rank(vectors[1..].map(other => combined(first[at], other, -other[at], first)))
 }
 
-fn repair_works(columns: [Column], repair: Repair) -> Bool {
+fn change_works(columns: [Column], change: Change) -> Bool {
   var changed = List<Column>()
   for at, column in columns {
-    if repair.dropped.has(at) { continue }
-    changed.push(if repair.switched.has(at) { negated(column) } else { column })
+    if change.dropped.has(at) { continue }
+    changed.push(if change.switched.has(at) { negated(column) } else { column })
   }
 
   not changed.is_empty() and unusable(changed).is_empty()
 }
 
-fn check_repairs(columns: [Column], options: [Repair]) {
+fn check_changes(columns: [Column], changes: [Change]) {
   // The list is empty only if no mixture balances, even with negative coefficients.
-  expect options.is_empty() == (rank(columns) == columns.size)
-  for repair in options {
-    expect repair_works(columns, repair)
+  expect changes.is_empty() == (rank(columns) == columns.size)
+  for change in changes {
+    expect change_works(columns, change)
 
     // No substance is switched needlessly.
-    for spared in repair.switched {
-      expect not repair_works(columns, Repair {
-        ..repair,
-        switched: repair.switched.filter(at => at != spared),
+    for spared in change.switched {
+      expect not change_works(columns, Change {
+        ..change,
+        switched: change.switched.filter(at => at != spared),
       })
     }
   }
 
   stuck = unusable(columns)
   if stuck.size < columns.size {
-    expect options[0].dropped.map(at => Int(at)) == stuck and options[0].switched.is_empty()
+    expect changes[0].dropped.map(at => Int(at)) == stuck and changes[0].switched.is_empty()
   }
 
   for at in 0..columns.size {
-    single_switch = Repair { dropped: [], switched: [at] }
-    expect options.has(single_switch) == repair_works(columns, single_switch)
+    single_switch = Change { dropped: [], switched: [at] }
+    expect changes.has(single_switch) == change_works(columns, single_switch)
   }
 }
 
@@ -141,18 +141,18 @@ fn check_against_model(left: [Species], right: [Species]) -> Text {
 
       "several"
     }
-    :impossible(options, _) => {
+    :impossible(changes, _) => {
       expect not is_possible
-      check_repairs(columns, options)
-      kind_of(options)
+      check_changes(columns, changes)
+      kind_of(changes)
     }
   }
 }
 
-fn kind_of(options: [Repair]) -> Text {
-  if options.any(repair => not repair.switched.is_empty()) {
+fn kind_of(changes: [Change]) -> Text {
+  if changes.any(change => not change.switched.is_empty()) {
     "switch"
-  } else if options.is_empty() {
+  } else if changes.is_empty() {
     "hopeless"
   } else {
     "drop"
@@ -263,11 +263,11 @@ fn check_completed(left: [Species], right: [Species], ending: Ending) -> Text {
 
       "several"
     }
-    :impossible(options, _) => {
+    :impossible(changes, _) => {
       expect not is_possible
-      expect options.all(repair => (repair.dropped + repair.switched).all(at => at < columns.size))
-      check_repairs(columns, options)
-      kind_of(options)
+      expect changes.all(change => (change.dropped + change.switched).all(at => at < columns.size))
+      check_changes(columns, changes)
+      kind_of(changes)
     }
   }
 }

@@ -1,6 +1,8 @@
 // Decides what the key should say about an equation.
 import ./audit { Ties }
 import ./blends { Blend }
+import ./change_audit
+import ./changes { Change, Proposal }
 import ./completion { is_completion }
 import ./conservation
 import ./elimination { System }
@@ -10,8 +12,6 @@ import ./fractions
 import ./labels { Label }
 import ./meaning { Mixture }
 import ./recount { Balance, Rejection }
-import ./repair_audit
-import ./repairs { Proposal, Repair }
 
 pub type Verdict =
   | single(Balance)
@@ -19,7 +19,7 @@ pub type Verdict =
   // `with_electrons` means that they may be added and some answer has them, so each example does.
   | several(independent: Int, examples: List<Balance>, with_electrons: Bool)
   // `half_label` is a label for a half-reaction that would work in place of the equation's own.
-  | impossible(List<Repair>, half_label: Label?)
+  | impossible(List<Change>, half_label: Label?)
 
 // Fails with a recount.Rejection if the verdict can't be checked, or turns out to be wrong.
 pub fn solve(equation: Equation) -> Verdict {
@@ -79,9 +79,9 @@ pub spec fn is_true(verdict: Verdict, equation: Equation) -> Bool {
       and are_different_examples(balances, equation)
       and with_electrons == meaning.can_add_electrons(equation)
       and if with_electrons { all_have_electrons(balances) }
-    :impossible(options, half_label) => meaning.has_no_answer(equation)
-      and (not options.is_empty() or meaning.is_hopeless(equation))
-      and every repair in options { is_sound(repair, equation) }
+    :impossible(changes, half_label) => meaning.has_no_answer(equation)
+      and (not changes.is_empty() or meaning.is_hopeless(equation))
+      and every change in changes { is_sound(change, equation) }
       and if half_label is some(label) { not meaning.has_no_answer(equation.labelled(label)) }
   }
 }
@@ -101,9 +101,9 @@ pub spec fn all_have_electrons(balances: [Balance]) -> Bool {
   every balance in balances { meaning.has_electrons(balance.equation) }
 }
 
-pub spec fn is_sound(repair: Repair, equation: Equation) -> Bool {
-  meaning.change_works(equation, repair.dropped, repair.switched)
-    and meaning.change_is_needed(equation, repair.dropped, repair.switched)
+pub spec fn is_sound(change: Change, equation: Equation) -> Bool {
+  meaning.change_works(equation, change.dropped, change.switched)
+    and meaning.change_is_needed(equation, change.dropped, change.switched)
 }
 
 fn checked_single(equation: Equation, system: System) -> Verdict {
@@ -171,17 +171,17 @@ fn checked_examples(equation: Equation, system: System, electrons: Size?) -> Lis
 fn checked_impossible(equation: Equation, system: System) -> Verdict {
   claim if succeeds and meaning.has_no_answer(equation) { is_true(result, equation) }
 
-  var options = List<Repair>()
-  for proposal in repairs.for_equation(equation) {
-    options.push(checked_repair(equation, proposal))
+  var checked = List<Change>()
+  for proposal in changes.for_equation(equation) {
+    checked.push(checked_change(equation, proposal))
   }
 
-  if options.is_empty()
+  if checked.is_empty()
       and not audit.shows_hopeless(equation, conservation.ties(equation, system)) {
     fail Rejection.wrong
   }
 
-  :impossible(options, working_half_label(equation))
+  :impossible(checked, working_half_label(equation))
 }
 
 fn working_half_label(equation: Equation) -> Label? {
@@ -193,17 +193,17 @@ fn working_half_label(equation: Equation) -> Label? {
   if can_be_balanced(equation.labelled(label)) { label } else { none }
 }
 
-fn checked_repair(equation: Equation, proposal: Proposal) -> Repair {
+fn checked_change(equation: Equation, proposal: Proposal) -> Change {
   claim if succeeds { is_sound(result, equation) }
 
-  Repair { dropped, switched } = proposal.repair
-  if not repair_audit.shows_change_works(equation, dropped, switched, proposal.grounds.balance) {
+  Change { dropped, switched } = proposal.change
+  if not change_audit.shows_change_works(equation, dropped, switched, proposal.grounds.balance) {
     fail Rejection.wrong
   }
 
-  if not repair_audit.shows_change_needed(equation, dropped, switched, proposal.grounds) {
+  if not change_audit.shows_change_needed(equation, dropped, switched, proposal.grounds) {
     fail Rejection.wrong
   }
 
-  proposal.repair
+  proposal.change
 }

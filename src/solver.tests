@@ -170,13 +170,13 @@ SlipperyGo is Fractions {
   forward greatest_common_divisor
 }
 
-// A slip may change which examples or repairs are found, so this leaves the examples out, and the
-// equations below have only one repair that works and is needed.
+// A slip may change which examples or changes are found, so this leaves the examples out, and the
+// equations below have only one change that works and is needed.
 fn gist(line: Str) -> Text {
   match (verdict(line) catch _ { return "refused" }) {
     :single(balance) => "{balance.coefficients}"
     :several(independent, _, with_electrons) => "{independent} independent, {with_electrons}"
-    :impossible(options, half_label) => "{options} {half_label?.text else ""}"
+    :impossible(changes, half_label) => "{changes} {half_label?.text else ""}"
   }
 }
 

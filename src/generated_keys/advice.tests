@@ -44,10 +44,10 @@ test "each different change is offered once, in the order that it was found" (se
   with_tool(() => {
     for number, entry in entries_for(sheet.map(terms => typed(terms))) {
       terms = sheet[number]
-      :impossible(repairs, _) = solver.solve(equations.parse(typed(terms))) else continue
-      found = repairs.map(repair => {
-        drops = repair.dropped.map(at => (terms[at].formula, Text("drop out")))
-        (drops + repair.switched.map(at => (terms[at].formula, switching(terms[at])))).sorted()
+      :impossible(changes, _) = solver.solve(equations.parse(typed(terms))) else continue
+      found = changes.map(change => {
+        drops = change.dropped.map(at => (terms[at].formula, Text("drop out")))
+        (drops + change.switched.map(at => (terms[at].formula, switching(terms[at])))).sorted()
       })
 
       expect advice_in(entry).map(line => steps_in(line).sorted()) == Set.of(found).keys()
@@ -89,7 +89,7 @@ test "advice that misses as small a switch says that other changes may work" (se
       entry = entries_for([typed(terms)])[0]
       lines = entry.lines().map(line => "{line}")
       offered = advice_in(entry)
-      most = offered.map(line => steps_in(line).count(((_, change)) => change != "drop out")).max()
+      most = offered.map(line => steps_in(line).count(((_, action)) => action != "drop out")).max()
         else 0
       mended = offered.map(line => following(line, terms))
       expect lines.has(other_changes)

@@ -104,12 +104,12 @@ pub fn advice_in(entry: Str) -> List<Str> {
 // Makes the change that a line of advice names.
 pub fn following(advice: Str, terms: [Term]) -> List<Term> {
   var changed = copy terms
-  for (name, change) in steps_in(advice) {
+  for (name, action) in steps_in(advice) {
     at = changed.find_where(term => term.formula == name) else panic("it names a substance")
-    if change == "drop out" {
+    if action == "drop out" {
       changed.remove(at)
     } else {
-      expect change == switching(changed[at])
+      expect action == switching(changed[at])
       changed[at].is_left = not changed[at].is_left
     }
   }
@@ -121,8 +121,8 @@ pub fn following(advice: Str, terms: [Term]) -> List<Term> {
 pub fn steps_in(advice: Str) -> List<(Text, Text)> {
   var steps = List<(Text, Text)>()
   for clause in advice.trim_prefix("Or else ").trim_suffix(".").split_text(", and ") {
-    (names, some(change)) = clause.cut_text(" would have to ") else panic("it names a change")
-    for name in names_in(names) { steps.push((name, change)) }
+    (names, some(action)) = clause.cut_text(" would have to ") else panic("it names a change")
+    for name in names_in(names) { steps.push((name, action)) }
   }
 
   steps

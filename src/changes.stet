@@ -1,15 +1,15 @@
 // Works out which typed substances stop an equation from balancing. Throughout, an addition may
 // be on either side or left out.
+import ./change_audit { Grounds }
 import ./conservation
 import ./elimination { System }
 import ./equations { Equation }
 import ./laws { Derivation }
-import ./repair_audit { Grounds }
 
 // A change that would let the equation be balanced. Substances are given by their positions in it.
-pub data Repair { dropped: List<Size>, switched: List<Size> = [] }
+pub data Change { dropped: List<Size>, switched: List<Size> = [] }
 
-pub data Proposal { repair: Repair, grounds: Grounds }
+pub data Proposal { change: Change, grounds: Grounds }
 
 // Returns the changes that would each work by themselves, for an equation that can't be balanced.
 pub fn for_equation(equation: Equation) -> List<Proposal> {
@@ -28,7 +28,7 @@ fn by_dropping(equation: Equation) -> Proposal? {
     var system = conservation.system_for(remainder)
     :blocked(columns, trace) = system.seek_positive(remainder.must_be_positive())
       else return Proposal {
-        repair: Repair { dropped: everything.filter(at => not kept.has(at)) },
+        change: Change { dropped: everything.filter(at => not kept.has(at)) },
         grounds: Grounds { balance: conservation.found_balance(system, kept), for_dropping },
       }
 
@@ -44,7 +44,7 @@ fn by_dropping(equation: Equation) -> Proposal? {
 // Returns ways to keep every substance that can take part on one side or the other.
 //
 // Finding the very fewest to switch can take exponential time. So this starts from each substance
-// in turn, and keeps the best results. That finds every repair that switches just one substance,
+// in turn, and keeps the best results. That finds every change that switches just one substance,
 // since each gets to be considered last.
 fn by_switching(equation: Equation) -> List<Proposal> {
   var traced = conservation.system_for(equation)
@@ -63,8 +63,8 @@ fn by_switching(equation: Equation) -> List<Proposal> {
 
   fewest = choices.map(switched => switched.size).min() else return []
   choices.filter(switched => switched.size == fewest).map(switched => {
-    repair = Repair { dropped, switched }
-    Proposal { repair, grounds: grounds_for_switching(equation, edit traced, repair) }
+    change = Change { dropped, switched }
+    Proposal { change, grounds: grounds_for_switching(equation, edit traced, change) }
   })
 }
 
@@ -80,13 +80,13 @@ fn forced_switches(edit system: System, order: [Size], substance_count: Size) ->
   order.filter(at => not stays[at]).sorted()
 }
 
-// Repeats the searches that decided a repair, this time with traces.
-fn grounds_for_switching(equation: Equation, edit system: System, repair: Repair) -> Grounds {
+// Repeats the searches that decided a change, this time with traces.
+fn grounds_for_switching(equation: Equation, edit system: System, change: Change) -> Grounds {
   var stays = equation.must_be_positive()
-  for at in repair.dropped + repair.switched { stays[at] = false }
+  for at in change.dropped + change.switched { stays[at] = false }
 
-  for_dropping = repair.dropped.map(at => law_against(equation, edit system, stays, at))
-  for_switching = repair.switched.map(at => law_against(equation, edit system, stays, at))
+  for_dropping = change.dropped.map(at => law_against(equation, edit system, stays, at))
+  for_switching = change.switched.map(at => law_against(equation, edit system, stays, at))
   _ = system.seek_positive(stays)
   Grounds {
     balance: conservation.found_balance(system, equation.positions()),
