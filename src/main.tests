@@ -24,6 +24,33 @@ test "a worksheet is read from a file or from standard input" with scenarios {
   })
 }
 
+test "README.md's worksheet gets the key that's shown there" with scenarios {
+  sheet = "# Week 1\nFe + O2 -> Fe2O3\nCu + Ag^+ -> Cu^2+ + Ag\nNaOH + HCl + H2O -> NaCl\n"
+  key = """
+    1. Fe + O2 -> Fe2O3
+       Balanced: 4 Fe + 3 O2 -> 2 Fe2O3
+                 left  right
+         Fe         4      4
+         O          6      6
+         charge     0      0
+
+    2. Cu + Ag^+ -> Cu^2+ + Ag
+       Balanced: Cu + 2 Ag^+ -> Cu^2+ + 2 Ag
+                 left  right
+         Cu         1      1
+         Ag         2      2
+         charge    +2     +2
+
+    3. NaOH + HCl + H2O -> NaCl
+       Can't be balanced as written.
+       H2O would have to switch to the right side.
+       O appears only on the left side, in NaOH and H2O.
+       H appears only on the left side, in NaOH, HCl and H2O.
+
+    """
+  check_key(sheet, key, need_a_look: "1 of 3")
+}
+
 test "a worksheet that was saved on Windows gets its key" with scenarios {
   sheet = "\u{feff}# Week 4\r\n\r\n  Fe +\tO2 = Fe2O3\r\n"
     + "K4[Fe(CN)6] + H2SO4 + H2O -> K2SO4 + FeSO4 + (NH4)2SO4 + CO\r\n"
