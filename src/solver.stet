@@ -169,7 +169,8 @@ fn checked_examples(equation: Equation, system: System, electrons: Size?) -> Lis
 }
 
 fn checked_impossible(equation: Equation, system: System) -> Verdict {
-  claim if succeeds and meaning.has_no_answer(equation) { is_true(result, equation) }
+  proved require meaning.has_no_answer(equation)
+  claim if succeeds { is_true(result, equation) }
 
   var checked = List<Change>()
   for proposal in changes.for_equation(equation) {
